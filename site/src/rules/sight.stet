@@ -26,3 +26,46 @@ pub fn Grove.hides(self, from: Point, to: Point) -> Bool {
   length = squared_distance(from, to)
   0 < along < length and aside * aside < reach * length
 }
+
+// Whether the point that's part / whole of the way along a line is inside the grove.
+spec fn is_among_trees(grove: Grove, from: Point, to: Point, part: Int, whole: Int) -> Bool {
+  x = (from.x - grove.center.x) * whole + (to.x - from.x) * part
+  y = (from.y - grove.center.y) * whole + (to.y - from.y) * part
+  x * x + y * y < grove.radius * grove.radius * whole * whole
+}
+
+pub proof fn nobody_sees_through_trees(
+  grove: Grove,
+  from: Point,
+  to: Point,
+  part: Int,
+  whole: Int,
+) {
+  require 0 <= part <= whole and whole > 0
+  claim if is_among_trees(grove, from, to, part, whole) { grove.hides(from, to) }
+
+  spec length = squared_distance(from, to)
+  spec near = squared_distance(from, grove.center)
+  spec along =
+    (to.x - from.x) * (grove.center.x - from.x) + (to.y - from.y) * (grove.center.y - from.y)
+  spec reach = grove.radius * grove.radius
+  if is_among_trees(grove, from, to, part, whole)
+      and near >= reach
+      and squared_distance(to, grove.center) >= reach {
+    dips_in_the_middle(length, along, near - reach, part, whole)
+  }
+}
+
+// Along a line, the squared distance to a point is a parabola, a t² - 2 b t + c. If that's below
+// zero somewhere, but at neither end, then its lowest point is between the ends and below zero.
+proof fn dips_in_the_middle(a: Int, b: Int, c: Int, part: Int, whole: Int) {
+  require 0 <= part <= whole and whole > 0 and a >= 0 and c >= 0 and a - 2 * b + c >= 0
+  require a * part * part - 2 * b * part * whole + c * whole * whole < 0
+  claim 0 < b < a and a * c < b * b
+
+  spec rest = whole - part
+  prove a * rest * rest - 2 * (a - b) * rest * whole + (a - 2 * b + c) * whole * whole < 0
+  prove b > 0
+  prove a - b > 0
+  prove (a * part - b * whole) * (a * part - b * whole) + (a * c - b * b) * whole * whole < 0
+}
