@@ -1,0 +1,43 @@
+// A puzzle is a village, a place to reach in it, and the gestures that there are to spend.
+import ./things { Stroke }
+import ./village { Landmark, Village }
+
+// A card is one gesture of a hand, named by its position there.
+pub type Card = Int
+
+// Other files can only get a Puzzle from Puzzle.checked, so every one comes with a way across.
+pub type Puzzle {
+  pub readonly village: Village,
+  pub readonly goal: Landmark,
+  pub readonly hand: List<Stroke>,
+  pub readonly room: Int,
+  pub readonly solution: List<Card>,
+}
+  claim is_legal_row(@solution, @hand.size, @room)
+  claim @village.destination(gestures_of(@solution, @hand)) == @goal.at
+  claim @village.landmarks.has(@goal) and @goal.at != @village.start
+
+// A row has room for only so many cards, which come from the hand and are each used once.
+pub fn is_legal_row(cards: [Card], hand_size: Int, room: Int) -> Bool {
+  cards.size <= room
+    and cards.all(card => 0 <= card < hand_size and cards.count(it => it == card) == 1)
+}
+
+pub fn gestures_of(cards: [Card], hand: [Stroke]) -> List<Stroke> {
+  require cards.all(card => 0 <= card < hand.size)
+
+  cards.map(card => hand[card])
+}
+
+// Returns none unless the solution works. The row gets just enough room for it.
+pub fn Puzzle.checked(
+  village: Village,
+  goal: Landmark,
+  hand: [Stroke],
+  solution: [Card],
+) -> Puzzle? {
+  if not is_legal_row(solution, hand.size, solution.size) { return none }
+  if not village.landmarks.has(goal) or goal.at == village.start { return none }
+  if village.destination(gestures_of(solution, hand)) != goal.at { return none }
+  Puzzle { village, goal, hand, room: solution.size, solution }
+}
