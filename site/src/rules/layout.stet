@@ -8,7 +8,7 @@ pub const field_width = 1000
 pub const field_height = 700
 
 const margin = 75
-const landmark_spacing = 150.0
+const landmark_spacing = 138.0
 const grove_clearance = 72.0
 
 // The runner-up has to be this many times as far away as the match that's picked.

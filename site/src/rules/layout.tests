@@ -15,7 +15,7 @@ test "landmarks stay on the page, and clear of each other and the groves" {
   village = sample(each(0..30))
   for landmark in village.landmarks {
     expect 75 <= landmark.at.x <= 925 and 75 <= landmark.at.y <= 625
-    expect village.landmarks.count(other => distance(other.at, landmark.at) < 150.0) == 1
+    expect village.landmarks.count(other => distance(other.at, landmark.at) < 138.0) == 1
     expect village.groves.all(grove => distance(grove.center, landmark.at) > F64(grove.radius + 70))
   }
 }

@@ -29,6 +29,14 @@ pub fn gestures_of(cards: [Card], hand: [Stroke]) -> List<Stroke> {
   cards.map(card => hand[card])
 }
 
+pub fn unused_card(hand: [Stroke], used: [Card], stroke: Stroke) -> Card? {
+  for card, it in hand {
+    if it == stroke and not used.has(card) { return card }
+  }
+
+  none
+}
+
 // Returns none unless the solution works. The row gets just enough room for it.
 pub fn Puzzle.checked(
   village: Village,
