@@ -93,7 +93,7 @@ pub fn dry(line: [Vector], width: F64) -> Text {
       spread = width * pressure(part * 0.8)
       middle = spread * ((F64(i) + 0.5) / count - 0.5)
       flicker = 1.0 + 0.35 * (part * 5.0 * pi + F64(i) * 2.4).sin()
-      half = spread / count * max(1.0 - (part / reach).powi(3), 0.0) * flicker * 0.8
+      half = spread / count * max(1.0 - (part / reach).powi(5), 0.0) * flicker * 0.72
       (middle - half, middle + half)
     }))
   }

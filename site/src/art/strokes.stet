@@ -2,7 +2,7 @@
 import ../rules/things { Stroke }
 import ./brush
 
-const width = 10.0
+const width = 8.6
 
 // The line that the hand follows.
 pub table spine(stroke: Stroke) -> Str {

@@ -1,8 +1,9 @@
 // The views that put ink on the paper. They use attributes and no CSS, so a saved painting keeps
 // its look.
+import ../art/drawings { drawing }
 import ../art/paint { Layer, Pigment }
 import ../art/strokes
-import ../rules/things { Stroke }
+import ../rules/things { Mark, Stroke, Thing, marks }
 
 // The page draws this once, and every wash refers to it.
 pub view Bleeding() {
@@ -46,4 +47,15 @@ pub view Glyph(stroke: Stroke) {
   <svg class="glyph" viewBox="-50 -50 100 100" aria-hidden="true">
     <Brushstroke stroke={stroke}/>
   </svg>
+}
+
+fn placement(mark: Mark) -> Text {
+  "translate({mark.x} {mark.y}) scale({F64(mark.percent) / 100.0})"
+}
+
+pub view Portrait(thing: Thing) {
+  <Layers layers={drawing(thing)}/>
+  for mark in marks(thing) key mark.stroke {
+    <g transform={placement(mark)}><Brushstroke stroke={mark.stroke}/></g>
+  }
 }
