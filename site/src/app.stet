@@ -1,20 +1,25 @@
-import ./rules/things { Stroke, Thing }
-import ./views/ink { Bleeding, Glyph, Portrait }
+import router
+import site
+import ./art/sheet { Sheet }
+import ./rules/seeding { VillageNumber, puzzle_for }
+import ./views/ink { Bleeding }
+import ./views/landscape { Backdrop, Haze, Landmarks }
+
+const config = site.Config { base: "./" }
+
+fn requested_village() -> VillageNumber? {
+  VillageNumber.of(try (try router.query("village")).to_int())
+}
 
 view Page() {
+  live number: VillageNumber = requested_village() else 1
+  live village = puzzle_for(@number).village
+
   <main>
-    <svg width="0" height="0" aria-hidden="true"><Bleeding/></svg>
-    for thing in Thing.all {
-      <svg
-        class="landmark"
-        width="205"
-        viewBox="-70 -65 140 120"
-        role="img"
-        aria-label={thing.label}
-      >
-        <Portrait thing={thing}/>
-      </svg>
-    }
-    for stroke in Stroke.all { <Glyph stroke={stroke}/> }
+    <svg viewBox="0 0 {Sheet.wide.size().svg()}" width="1000" role="group" aria-label="The village">
+      <defs><Bleeding/><Haze/></defs>
+      <Backdrop village={@village} sheet={:wide} seed={@number}/>
+      <Landmarks village={@village} sheet={:wide} visited={[]}/>
+    </svg>
   </main>
 }

@@ -1,15 +1,16 @@
 // A drawing is a list of layers, each in one pigment.
 import ./brush
 
-pub table Pigment | color: Literal {
-  ink             | "#1b1a1f"
-  paper           | "#fbf9f3"
-  vermilion       | "#c63d24"
-  ochre           | "#d69a3c"
-  umber           | "#8a6546"
-  moss            | "#6f9150"
-  jade            | "#3c7566"
-  indigo          | "#46709c"
+// A pigment's gray is the thinned ink that stands in for it in a drawing with no color.
+pub table Pigment | color: Literal | gray: Literal {
+  ink             | "#1b1a1f"      | "#1b1a1f"
+  paper           | "#fbf9f3"      | "#fbf9f3"
+  vermilion       | "#c63d24"      | "#94827c"
+  ochre           | "#d69a3c"      | "#b8b0a2"
+  umber           | "#8a6546"      | "#847c75"
+  moss            | "#6f9150"      | "#959c8e"
+  jade            | "#3c7566"      | "#75827e"
+  indigo          | "#46709c"      | "#838c97"
 }
 
 // A wash bleeds into the paper, and any other layer keeps its edge.

@@ -22,11 +22,11 @@ pub view Bleeding() {
   </filter>
 }
 
-pub view Layers(layers: [Layer]) {
+pub view Layers(layers: [Layer], is_colored: Bool = true) {
   for i, layer in layers key i {
     <path
       d={layer.outline}
-      fill={layer.pigment.color}
+      fill={if is_colored { layer.pigment.color } else { layer.pigment.gray }}
       fill-opacity={layer.opacity}
       filter={if layer.is_wash { "url(#bleed)" }}
     />
@@ -53,8 +53,8 @@ fn placement(mark: Mark) -> Text {
   "translate({mark.x} {mark.y}) scale({F64(mark.percent) / 100.0})"
 }
 
-pub view Portrait(thing: Thing) {
-  <Layers layers={drawing(thing)}/>
+pub view Portrait(thing: Thing, is_colored: Bool = true) {
+  <Layers layers={drawing(thing)} is_colored={is_colored}/>
   for mark in marks(thing) key mark.stroke {
     <g transform={placement(mark)}><Brushstroke stroke={mark.stroke}/></g>
   }
