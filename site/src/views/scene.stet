@@ -1,0 +1,30 @@
+// The sheet that the game is played on.
+import ../art/sheet { Sheet }
+import ../game
+import ./ink { Bleeding }
+import ./landscape { Backdrop, Haze, Landmarks }
+
+var sheet = sheet_for_window()
+
+fn sheet_for_window() -> Sheet {
+  if Window.matches_media("(max-width: 600px) and (orientation: portrait)") { :tall } else { :wide }
+}
+
+task follow_window {
+  loop {
+    await Window.wait_for(["resize"])
+    @sheet = sheet_for_window()
+  }
+}
+
+pub view Scene() {
+  live village = game.plan.puzzle.village
+
+  <div class="scene" style.--shape={@sheet.size().x / @sheet.size().y}>
+    <svg id="painting" viewBox="0 0 {@sheet.size().svg()}" role="group" aria-label="The village">
+      <defs><Bleeding/><Haze/></defs>
+      <Backdrop village={@village} sheet={@sheet} seed={game.number}/>
+      <Landmarks village={@village} sheet={@sheet} visited={[]}/>
+    </svg>
+  </div>
+}

@@ -1,0 +1,40 @@
+.tray { --tile: 3.3rem; --between: 0.5rem; grid-area: tray; display: grid; gap: 0.8rem }
+
+h2 {
+  margin: 0 0 0.35rem;
+  color: var(--faded-ink);
+  font-size: 0.75rem;
+  font-weight: 400;
+  letter-spacing: 0.12em;
+  text-transform: uppercase;
+}
+
+h2 small { margin-left: 0.5em; font-size: 0.85rem; letter-spacing: 0; text-transform: none }
+
+.tiles { display: flex; gap: var(--between) }
+.tile, .slot { flex: none; width: var(--tile); height: var(--tile); border-radius: var(--radius) }
+
+.tile { padding: 0.3rem; background: var(--paper); box-shadow: var(--lift); transition: 0.15s }
+.hand .tile:hover { translate: 0 -2px }
+.hand .tile[aria-disabled=true] { background: none; box-shadow: none; opacity: 0.18; translate: none }
+
+.slots { display: grid }
+.slots > :global(*) { grid-area: 1 / 1 }
+.slot { display: grid; place-items: center; border: 1px dashed #a79c86; color: var(--faded-ink) }
+
+/* The sortable row lies over the empty slots, with each handle as a tab under its tile. */
+.slots { min-height: calc(var(--tile) + 1.3rem) }
+.slots :global(ul) { display: flex; flex-wrap: nowrap; gap: var(--between); margin: 0; padding: 0 }
+
+.slots :global(li) {
+  display: flex;
+  flex: none;
+  flex-direction: column-reverse;
+  gap: 0;
+  padding: 0;
+  border: 0;
+  background: none;
+}
+
+.slots :global(li button:not(.tile)) { width: var(--tile); height: 1.3rem; min-height: 0; padding: 0 }
+.slots :global(li button:not(.tile) svg) { rotate: 90deg; scale: 0.8 }

@@ -1,0 +1,71 @@
+// The gestures that there are to spend, and the row that they go in.
+import extra/sortable { Move, Sortable }
+import ../game
+import ../rules/puzzle { Card }
+import ./ink { Glyph }
+
+pub view Tray() {
+  <section class="tray">
+    <Hand/>
+    <Row/>
+  </section>
+}
+
+view Hand() {
+  <div class="hand" role="group" aria-labelledby="hand-title">
+    <h2 id="hand-title">"Your gestures"</h2>
+    <div class="tiles">
+      for card, stroke in game.plan.puzzle.hand key card {
+        // A spent card isn't disabled outright, since that would drop the keyboard's focus.
+        <button
+          class="plain tile"
+          data-mimes={stroke.name}
+          aria-label="Mime the {stroke.label}"
+          aria-disabled={game.plan.cards.has(card)}
+          on.click={game.add(card)}
+        >
+          <Glyph stroke={stroke}/>
+        </button>
+      }
+    </div>
+  </div>
+}
+
+fn reorder(move: Move<Card>) {
+  var cards = copy game.plan.cards
+  move.apply(edit cards, card => card)
+  game.arrange(cards)
+}
+
+view Row() {
+  live hand = game.plan.puzzle.hand
+  live room = game.plan.puzzle.room
+
+  <div class="directions">
+    <h2>"Your directions " <small>"{game.plan.cards.size} of {@room}"</small></h2>
+    <div class="slots">
+      <div class="tiles" aria-hidden="true">
+        for slot in 1..=@room { <span class="slot">"{slot}"</span> }
+      </div>
+      <Sortable
+        items={game.plan.cards}
+        id={card => card}
+        name={card => @hand[card].label}
+        label="Your directions"
+        flow={:across}
+        on.move={reorder(value)}
+      >
+        view row(card) {
+          <button
+            class="plain tile"
+            data-mimes={@hand[card].name}
+            aria-label="Take back the {@hand[card].label}"
+            on.click={game.take_back(card)}
+          >
+            <Glyph stroke={@hand[card]}/>
+          </button>
+        }
+      </Sortable>
+    </div>
+  </div>
+}
