@@ -1,11 +1,25 @@
 // The state of play in the village that's open.
 import router
+import ./journey { Beat, Cue, beats }
 import ./rules/plan { Plan }
 import ./rules/puzzle { Card }
 import ./rules/seeding { VillageNumber, puzzle_for }
+import ./rules/village { Leg }
+
+pub type Phase = planning | walking | lost | arrived
+
+const hurried_pace = 6.0
 
 pub var number: VillageNumber = requested_village() else 1
 pub var plan = Plan(puzzle_for(@number))
+pub var phase = Phase.planning
+
+// The latest walk, and how far through it the traveler is.
+pub var legs: List<Leg> = []
+pub var cue = Cue {}
+var pace = 1.0
+
+pub live can_arrange = @phase is :planning | :lost
 
 fn requested_village() -> VillageNumber? {
   text = try router.query("village")
@@ -21,10 +35,54 @@ task follow_address {
 fn open(village: VillageNumber) {
   @number = village
   @plan = Plan(puzzle_for(village))
+  @phase = :planning
+  @legs = []
+  @cue = Cue {}
 }
 
-pub fn arrange(cards: [Card]) { _ = @plan.arrange(cards) }
+// Changing the row calls a lost traveler back to the start.
+pub fn arrange(cards: [Card]) {
+  if @can_arrange and @plan.arrange(cards) { @phase = :planning }
+}
 
 pub fn add(card: Card) { arrange(@plan.cards + [card]) }
 
 pub fn take_back(card: Card) { arrange(@plan.cards.filter(it => it != card)) }
+
+pub fn start_over() {
+  @phase = :planning
+  arrange([])
+}
+
+pub fn send() {
+  if @phase != :planning or @plan.cards.is_empty() { return }
+  @legs = @plan.puzzle.village.walk(@plan.gestures())
+  @cue = Cue {}
+  @pace = 1.0
+  @phase = :walking
+}
+
+// The bow can't be hurried, so a double click on Send doesn't spoil the walk.
+pub fn hurry() {
+  if @cue.act != :bow { @pace = hurried_pace }
+}
+
+task walk {
+  run while @phase == :walking
+
+  for beat in beats(@legs) { await perform(beat) }
+  @phase = if @plan.arrives() { :arrived } else { :lost }
+}
+
+fn perform(beat: Beat) {
+  @cue = Cue { leg: beat.leg, act: beat.act }
+  var last_frame = await Window.next_frame()
+  while @cue.part < 1.0 {
+    now = await Window.next_frame()
+
+    // A hidden tab gets no frames, so a long gap counts as a short one.
+    seconds = min(now - last_frame, 100.0) / 1000.0
+    @cue.part = min(@cue.part + seconds * @pace / beat.seconds, 1.0)
+    last_frame = now
+  }
+}

@@ -1,5 +1,5 @@
 // What the page tests share.
-import test_tabs { BrowserTab, css }
+import test_tabs { BrowserTab, becomes_true, css, wait }
 
 // Presses these cards of the hand, counting from 0.
 pub fn mime(tab: BrowserTab, cards: [Int]) {
@@ -16,4 +16,28 @@ pub fn attributes(tab: BrowserTab, siblings: Str, name: Str, inside: Str = "") -
 
 pub fn row(tab: BrowserTab) -> List<Text> {
   attributes(tab, ".slots li", "data-stroke", inside: ".stroke")
+}
+
+// Mimes the cards, sends the traveler off, and waits until they stop.
+pub fn direct(tab: BrowserTab, cards: [Int]) {
+  tab.set_frame_rate(10)
+  mime(tab, cards)
+  tab.click("Send them off")
+  wait(1500ms)
+  tab.click("Hurry them along")
+  expect becomes_true(30s, () => not tab.is_visible("Hurry them along"))
+}
+
+pub fn headline(tab: BrowserTab) -> Text { tab.texts(css(".headline")).join("") }
+
+// How far the traveler's feet are from a point on the sheet.
+pub fn distance_to(tab: BrowserTab, x: F64, y: F64) -> F64 {
+  transform = tab.attribute(css(".traveler"), "transform") else panic("there's no traveler")
+  numbers = transform
+    .replace("translate(", "")
+    .replace(")", "")
+    .split(' ')
+    .list()
+    .filter_map(word => word.to_float())
+  (numbers[0] - x).hypot(numbers[1] - y)
 }

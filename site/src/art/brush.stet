@@ -38,18 +38,17 @@ fn point_count(command: Str) -> Size {
 
 fn number(word: Str) -> F64 { word.to_float() else panic("a drawing is missing a number") }
 
-// This is de Casteljau's method, which suits a Bézier curve with any number of control points.
 fn add_curve(edit line: List<Vector>, controls: [Vector]) {
-  start = line[line.size - 1]
+  curve: List<Vector> = [line[line.size - 1]] + controls
   for step in 1..=points_per_curve {
-    part = F64(step) / F64(points_per_curve)
-    var points: List<Vector> = [start] + controls
-    while points.size > 1 {
-      points = List.filled_by(points.size - 1, i => points[i].toward(points[i + 1], part))
-    }
-
-    line.push(points[0])
+    line.push(on_curve(curve, F64(step) / F64(points_per_curve)))
   }
+}
+
+// This is de Casteljau's method, which suits a Bézier curve with any number of control points.
+pub fn on_curve(controls: [Vector], part: F64) -> Vector {
+  if controls.size == 1 { return controls[0] }
+  on_curve(List.filled_by(controls.size - 1, i => controls[i].toward(controls[i + 1], part)), part)
 }
 
 // How hard the brush is pressed, part of the way along a line. It lands firmly and lifts slowly.

@@ -17,7 +17,9 @@ pub fn Vector.unit(self) -> Vector {
 // One unit to the right of someone who's heading this way.
 pub fn Vector.sideways(self) -> Vector { Vector(-@y, @x).unit() }
 
-pub fn Vector.toward(self, other: Vector, part: F64) -> Vector { self + (other - self) * part }
+pub fn Vector.toward(self, other: Vector, part: F64) -> Vector {
+  self * (1.0 - part) + other * part
+}
 
 // The pair of numbers that an SVG path or transform takes.
 pub fn Vector.svg(self) -> Text { "{@x.to_fixed(1)} {@y.to_fixed(1)}" }

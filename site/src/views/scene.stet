@@ -3,6 +3,7 @@ import ../art/sheet { Sheet }
 import ../game
 import ./ink { Bleeding }
 import ./landscape { Backdrop, Haze, Landmarks }
+import ./stage { Stage }
 
 var sheet = sheet_for_window()
 
@@ -26,5 +27,6 @@ pub view Scene() {
       <Backdrop village={@village} sheet={@sheet} seed={game.number}/>
       <Landmarks village={@village} sheet={@sheet} visited={[]}/>
     </svg>
+    <svg viewBox="0 0 {@sheet.size().svg()}" aria-hidden="true"><Stage sheet={@sheet}/></svg>
   </div>
 }

@@ -15,10 +15,29 @@ pub view Sketch() {
       <Portrait thing={@goal}/>
     </svg>
     <div role="status">
-      <p class="headline">"The traveler wants the {@goal.label}."</p>
-      <p class="detail">
-        "Each gesture sends them to the nearest thing in sight with that black stroke."
-      </p>
+      <p class="headline">{headline()}</p>
+      <p class="detail">{detail()}</p>
     </div>
   </section>
+}
+
+fn headline() -> Text {
+  goal = game.plan.puzzle.goal.thing.label
+  match game.phase {
+    :planning | :walking => "The traveler wants the {goal}."
+    :arrived => "The {goal}, just like the sketch!"
+    :lost => match game.legs.filter_map(leg => leg.found).last() {
+      some(found) => "A fine {found.thing.label}, but not the {goal}."
+      none => "They're no nearer to the {goal}."
+    }
+  }
+}
+
+fn detail() -> Str {
+  match game.phase {
+    :planning | :walking =>
+      "Each gesture sends them to the nearest thing in sight with that black stroke."
+    :lost => "Take a gesture back, or add one. A wrong turn can be part of the way."
+    :arrived => "They bow their thanks, and the footprints dry."
+  }
 }

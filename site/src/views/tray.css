@@ -36,5 +36,10 @@ h2 small { margin-left: 0.5em; font-size: 0.85rem; letter-spacing: 0; text-trans
   background: none;
 }
 
-.slots :global(li button:not(.tile)) { width: var(--tile); height: 1.3rem; min-height: 0; padding: 0 }
-.slots :global(li button:not(.tile) svg) { rotate: 90deg; scale: 0.8 }
+.slots :global(li button:not(.tile)) { align-self: center; margin: -0.4rem 0; rotate: 90deg; opacity: 0.6 }
+.slots .tile { opacity: 1 }
+.filled { visibility: hidden }
+
+.actions { display: flex; gap: 0.5rem }
+.actions button { min-height: 2.75rem; font-size: 1rem }
+.actions .primary { flex: 1; font-size: 1.1rem }

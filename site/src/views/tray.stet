@@ -8,7 +8,29 @@ pub view Tray() {
   <section class="tray">
     <Hand/>
     <Row/>
+    <div class="actions">
+      // One button serves every phase, so the keyboard's focus stays on it.
+      <button class="primary" aria-disabled={game.plan.cards.is_empty()} on.click={go_on()}>
+        {next_step()}
+      </button>
+    </div>
   </section>
+}
+
+fn next_step() -> Str {
+  match game.phase {
+    :planning => "Send them off"
+    :walking => if game.cue.act == :bow { "They bow…" } else { "Hurry them along" }
+    :lost | :arrived => "Start over"
+  }
+}
+
+pub fn go_on() {
+  match game.phase {
+    :planning => game.send()
+    :walking => game.hurry()
+    :lost | :arrived => game.start_over()
+  }
 }
 
 view Hand() {
@@ -21,7 +43,7 @@ view Hand() {
           class="plain tile"
           data-mimes={stroke.name}
           aria-label="Mime the {stroke.label}"
-          aria-disabled={game.plan.cards.has(card)}
+          aria-disabled={game.plan.cards.has(card) or not game.can_arrange}
           on.click={game.add(card)}
         >
           <Glyph stroke={stroke}/>
@@ -45,7 +67,9 @@ view Row() {
     <h2>"Your directions " <small>"{game.plan.cards.size} of {@room}"</small></h2>
     <div class="slots">
       <div class="tiles" aria-hidden="true">
-        for slot in 1..=@room { <span class="slot">"{slot}"</span> }
+        for slot in 1..=@room {
+          <span class="slot" class.filled={slot <= game.plan.cards.size}>"{slot}"</span>
+        }
       </div>
       <Sortable
         items={game.plan.cards}
@@ -60,6 +84,7 @@ view Row() {
             class="plain tile"
             data-mimes={@hand[card].name}
             aria-label="Take back the {@hand[card].label}"
+            aria-disabled={not game.can_arrange}
             on.click={game.take_back(card)}
           >
             <Glyph stroke={@hand[card]}/>

@@ -1,0 +1,22 @@
+// The traveler faces right, with their feet at the origin.
+import ./brush { dab }
+import ./paint { Layer, daubs, lines, spots }
+
+pub fn leg() -> List<Layer> { [daubs(:ink, "M 0 -18 L 0 -1 L 7 0", 5.5)] }
+
+// This moves, so it has no washes, which are slow to paint.
+pub fn body() -> List<Layer> {
+  robe = "M -5 -50 Q -13 -34 -15 -12 Q 0 -7 13 -13 Q 11 -36 6 -50 Z"
+  hat = "M -24 -57 Q -10 -70 1 -73 Q 13 -70 26 -59 Q 0 -54 -24 -57 Z"
+  [
+    spots(:indigo, dab(-15, -38, 10, 11), 1),
+    spots(:vermilion, robe, 1),
+    spots(:paper, dab(2, -53, 7.5, 7.5), 1),
+    spots(:ochre, dab(2, -53, 7.5, 7.5), 0.35),
+    spots(:ink, dab(6, -53, 1.1, 1.3)),
+    spots(:ochre, hat, 1),
+    lines("M -24 -57 Q -10 -70 1 -73 Q 13 -70 26 -59 M -24 -57 Q 0 -54 26 -59", 2),
+    lines("M -6 -47 Q -13 -34 -15 -12 M -11 -28 Q 0 -25 11 -28 M -1 -42 Q 4 -31 17 -35", 2.4),
+    daubs(:umber, "M 20 -50 L 17 -3", 3),
+  ]
+}

@@ -1,0 +1,74 @@
+// How a walk is acted out. The rules have already decided where it goes.
+import math { pi }
+import ./art/trail { Trail }
+import ./art/vector { Vector }
+import ./rules/sight { distance }
+import ./rules/village { Leg }
+
+// The traveler stops short of a landmark to regard it, and steps up to it to look for the next.
+pub type Act = bow | look | walk | regard | step_up | shrug
+
+// A moment of the performance, where `part` runs from 0 to 1 through the act.
+pub data Cue { leg: Int = 0, act: Act = :bow, part: F64 = 0.0 }
+
+pub data Beat { leg: Int, act: Act, seconds: F64 }
+
+const walking_speed = 190.0
+
+// This is counted in a trail's points.
+const polite_distance = 17
+
+pub fn beats(legs: [Leg]) -> List<Beat> {
+  var script: List<Beat> = [Beat { leg: 0, act: :bow, seconds: 1.0 }]
+  for leg, it in legs {
+    script.push(Beat { leg, act: :look, seconds: 1.4 })
+    if it.found is none {
+      script.push(Beat { leg, act: :shrug, seconds: 1.2 })
+      continue
+    }
+
+    script.push(Beat { leg, act: :walk, seconds: distance(it.from, it.end()) / walking_speed })
+    script.push(Beat { leg, act: :regard, seconds: 1.1 })
+    if leg + 1 < legs.size { script.push(Beat { leg, act: :step_up, seconds: 0.45 }) }
+  }
+
+  script
+}
+
+// How many gestures have come to something.
+pub fn Cue.legs_done(self) -> Int {
+  if @act is :bow | :look | :walk { @leg } else { @leg + 1 }
+}
+
+// Each leg's trail, as far as it has been walked.
+pub fn trodden(trails: [Trail], cue: Cue) -> List<Trail> {
+  current = trails[cue.leg]
+  last = current.size - 1
+  pause = max(last - polite_distance, 0)
+  reached = match cue.act {
+    :bow | :look | :shrug => 0
+    :walk => share(pause, cue.part)
+    :regard => pause
+    :step_up => pause + share(last - pause, cue.part)
+  }
+
+  trails[..cue.leg] + [current[..reached + 1]]
+}
+
+fn share(count: Int, part: F64) -> Int { (F64(count) * part).round().to_int_clamped(0, count) }
+
+// A stride swings from -1 to 1, and a bow from 0 to 1.
+pub data Pose { at: Vector, faces_left: Bool = false, stride: F64 = 0.0, bow: F64 = 0.0 }
+
+pub fn pose_at(trails: [Trail], cue: Cue) -> Pose {
+  current = trails[cue.leg]
+  reached = trodden(trails, cue)[cue.leg].size - 1
+  ahead = current[min(reached + 10, current.size - 1)]
+  is_glancing_back = cue.act is :look | :shrug and 0.2 < cue.part < 0.55
+  Pose {
+    at: current[reached],
+    faces_left: (ahead.x < current[reached].x) != is_glancing_back,
+    stride: if cue.act is :walk | :step_up { (F64(reached) * 0.5).sin() } else { 0.0 },
+    bow: if cue.act is :bow | :regard { min(1.3 * (cue.part * pi).sin(), 1.0) } else { 0.0 },
+  }
+}

@@ -1,0 +1,22 @@
+import ./art/sheet { Sheet }
+import ./art/trail { trail_of }
+import ./rules/first_village { first_puzzle }
+
+const legs = first_puzzle.village.walk([:arch, :ring, :arch])
+
+test "the traveler bows, and then looks before each gesture" {
+  expect beats(legs).map(beat => "{beat.act.name} {beat.leg}").join(", ")
+    == "bow 0, look 0, walk 0, regard 0, step_up 0, look 1, shrug 1, look 2, walk 2, regard 2"
+}
+
+test "the traveler never jumps, even from one act to the next" (sheet: Sheet) {
+  trails = legs.map(leg => trail_of(leg, first_puzzle.village, sheet))
+  var before = trails[0][0]
+  for beat in beats(legs) {
+    for step in 0..=100 {
+      at = pose_at(trails, Cue { leg: beat.leg, act: beat.act, part: F64(step) / 100.0 }).at
+      expect (at - before).length() < 5.01
+      before = at
+    }
+  }
+}

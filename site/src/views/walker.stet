@@ -1,0 +1,42 @@
+// The traveler, and the strokes that hang in the air above them.
+import ../art/sheet { Sheet }
+import ../art/strokes
+import ../art/traveler
+import ../art/vector { Vector }
+import ../journey { Pose }
+import ../rules/things { Stroke }
+import ./ink { Brushstroke, Layers }
+
+pub view Traveler(pose: Pose) {
+  <g class="traveler" transform="translate({pose.at.svg()})">
+    <g transform="scale({if pose.faces_left { -1 } else { 1 }} 1)">
+      for i, swing in [26.0, -26.0] key i {
+        <g transform="translate({swing / 8.0} 0) rotate({swing * pose.stride} 0 -20)">
+          <Layers layers={traveler.leg()}/>
+        </g>
+      }
+      <g transform="translate(0 {-2.0 * pose.stride.abs()}) rotate({32.0 * pose.bow} 0 -16)">
+        <Layers layers={traveler.body()}/>
+      </g>
+    </g>
+  </g>
+}
+
+const air_spacing = 50.0
+
+// Where one of a row of strokes hangs, over a traveler whose feet are `at`.
+pub fn in_the_air(sheet: Sheet, at: Vector, index: Int, count: Int) -> Vector {
+  half = air_spacing * F64(count - 1) / 2.0
+  middle = at.x.clamp(half + 35.0, sheet.size().x - half - 35.0)
+  Vector(middle - half + air_spacing * F64(index), at.y - 106.0)
+}
+
+// A mask follows the hand along the stroke, so that it seems to be painted.
+pub view AirStroke(stroke: Stroke, card: Int, at: Vector, scale: F64 = 0.52) {
+  <g transform="translate({at.svg()}) scale({scale})">
+    <mask id="hand-{card}" maskUnits="userSpaceOnUse" x="-60" y="-60" width="120" height="120">
+      <path class="hand-path" d={strokes.spine(stroke)} pathLength="1"/>
+    </mask>
+    <g class="floating" mask="url(#hand-{card})"><Brushstroke stroke={stroke}/></g>
+  </g>
+}
