@@ -1,5 +1,6 @@
 import site
 import ./game
+import ./views/diary { Diary }
 import ./views/scene { Scene }
 import ./views/sketch { Sketch }
 import ./views/tray { Tray }
@@ -12,5 +13,6 @@ view Page() {
     <Sketch/>
     <div class="easel"><Scene key={game.number}/></div>
     <Tray key={game.number}/>
+    <Diary/>
   </main>
 }

@@ -19,6 +19,7 @@ pub var legs: List<Leg> = []
 pub var cue = Cue {}
 var pace = 1.0
 
+pub live legs_done: List<Leg> = @legs[..@cue.legs_done()]
 pub live can_arrange = @phase is :planning | :lost
 
 fn requested_village() -> VillageNumber? {

@@ -1,0 +1,14 @@
+.diary { grid-area: diary; margin: 0 -0.4rem; padding: 0; overflow-y: auto; list-style: none }
+li { margin: 0 }
+
+.entry {
+  display: grid;
+  grid-template-columns: 2rem 1fr;
+  gap: 0 0.6rem;
+  width: 100%;
+  padding: 0.35rem 0.4rem;
+  line-height: 1.25;
+}
+
+.gesture { grid-row: span 2; height: 2rem }
+.why { color: var(--faded-ink); font-size: 0.875rem }

@@ -1,0 +1,20 @@
+// An account of the latest walk, which stays up while the player thinks again.
+import ../game
+import ../rules/reasons
+import ./ink { Glyph }
+
+pub view Diary() {
+  live puzzle = game.plan.puzzle
+
+  <ol class="diary" aria-label="What happened" aria-live="polite" follow={game.legs_done.size}>
+    for i, leg in game.legs_done key i {
+      <li class="entry">
+        <span class="gesture" role="img" aria-label={leg.stroke.label}>
+          <Glyph stroke={leg.stroke}/>
+        </span>
+        <span class="what">{reasons.what_happened(leg)}</span>
+        <span class="why">{reasons.why(@puzzle.village, leg, @puzzle.goal)}</span>
+      </li>
+    }
+  </ol>
+}
