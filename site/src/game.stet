@@ -19,6 +19,9 @@ pub var legs: List<Leg> = []
 pub var cue = Cue {}
 var pace = 1.0
 
+// The turn that the player is looking into.
+pub var studied: Leg? = none
+
 pub live legs_done: List<Leg> = @legs[..@cue.legs_done()]
 pub live can_arrange = @phase is :planning | :lost
 
@@ -36,22 +39,29 @@ task follow_address {
 fn open(village: VillageNumber) {
   @number = village
   @plan = Plan(puzzle_for(village))
-  @phase = :planning
+  call_back()
   @legs = []
   @cue = Cue {}
 }
 
 // Changing the row calls a lost traveler back to the start.
 pub fn arrange(cards: [Card]) {
-  if @can_arrange and @plan.arrange(cards) { @phase = :planning }
+  if @can_arrange and @plan.arrange(cards) { call_back() }
 }
+
+fn call_back() {
+  @phase = :planning
+  @studied = none
+}
+
+pub fn study(leg: Leg?) { @studied = leg }
 
 pub fn add(card: Card) { arrange(@plan.cards + [card]) }
 
 pub fn take_back(card: Card) { arrange(@plan.cards.filter(it => it != card)) }
 
 pub fn start_over() {
-  @phase = :planning
+  call_back()
   arrange([])
 }
 
@@ -60,6 +70,7 @@ pub fn send() {
   @legs = @plan.puzzle.village.walk(@plan.gestures())
   @cue = Cue {}
   @pace = 1.0
+  @studied = none
   @phase = :walking
 }
 
@@ -73,6 +84,7 @@ task walk {
 
   for beat in beats(@legs) { await perform(beat) }
   @phase = if @plan.arrives() { :arrived } else { :lost }
+  @studied = if @phase == :lost { @legs.last() } else { none }
 }
 
 fn perform(beat: Beat) {

@@ -40,6 +40,19 @@ pub fn Cue.legs_done(self) -> Int {
   if @act is :bow | :look | :walk { @leg } else { @leg + 1 }
 }
 
+// A look begins with a search, and ends as the traveler recognizes a shape. Each runs from 0 to 1.
+pub fn Cue.searched(self) -> F64 { @through_look(0.0, 0.6) }
+pub fn Cue.recognized(self) -> F64 { @through_look(0.55, 1.0) }
+
+fn Cue.through_look(self, from: F64, to: F64) -> F64 {
+  if @act != :look {
+    return if @act == :walk { 1.0 } else { 0.0 }
+  }
+
+  linear = ((@part - from) / (to - from)).clamp(0.0, 1.0)
+  linear * linear * (3.0 - 2.0 * linear)
+}
+
 // Each leg's trail, as far as it has been walked.
 pub fn trodden(trails: [Trail], cue: Cue) -> List<Trail> {
   current = trails[cue.leg]

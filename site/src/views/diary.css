@@ -12,3 +12,4 @@ li { margin: 0 }
 
 .gesture { grid-row: span 2; height: 2rem }
 .why { color: var(--faded-ink); font-size: 0.875rem }
+.studied { border-radius: var(--radius); background: #fbf9f399 }

@@ -8,12 +8,21 @@ pub view Diary() {
 
   <ol class="diary" aria-label="What happened" aria-live="polite" follow={game.legs_done.size}>
     for i, leg in game.legs_done key i {
-      <li class="entry">
-        <span class="gesture" role="img" aria-label={leg.stroke.label}>
-          <Glyph stroke={leg.stroke}/>
-        </span>
-        <span class="what">{reasons.what_happened(leg)}</span>
-        <span class="why">{reasons.why(@puzzle.village, leg, @puzzle.goal)}</span>
+      <li>
+        <button
+          class="plain entry"
+          class.studied={game.studied == leg}
+          on.click={game.study(leg)}
+          on.pointerenter={game.study(leg)}
+          on.pointerleave={game.study(none)}
+          on.blur={game.study(none)}
+        >
+          <span class="gesture" role="img" aria-label={leg.stroke.label}>
+            <Glyph stroke={leg.stroke}/>
+          </span>
+          <span class="what">{reasons.what_happened(leg)}</span>
+          <span class="why">{reasons.why(@puzzle.village, leg, @puzzle.goal)}</span>
+        </button>
       </li>
     }
   </ol>

@@ -4,6 +4,8 @@ import ../art/trail { footprints, stance, trail_of }
 import ../art/vector { Vector }
 import ../game
 import ../journey { Pose, pose_at, trodden }
+import ../rules/things { marks }
+import ./survey { Survey }
 import ./walker { AirStroke, Traveler, in_the_air }
 
 pub view Stage(sheet: Sheet) {
@@ -15,6 +17,16 @@ pub view Stage(sheet: Sheet) {
     pose_at(@trails, game.cue)
   }
 
+  if game.studied is some(leg) {
+    <Survey village={@village} leg={leg} sheet={sheet} part={1.0}/>
+  } else if game.cue.act is :look | :walk {
+    <Survey
+      village={@village}
+      leg={game.legs[game.cue.leg]}
+      sheet={sheet}
+      part={game.cue.searched()}
+    />
+  }
   if game.phase != :planning {
     <g class="wet-prints" class.drying={game.phase != :walking}>
       for i, walked in trodden(@trails, game.cue) key i { <path d={footprints(walked)}/> }
@@ -34,11 +46,24 @@ view Air(sheet: Sheet, above: Vector) {
 
   <g class="air">
     for i, card in @cards key card {
-      <AirStroke
-        stroke={game.plan.puzzle.hand[card]}
-        card={card}
-        at={in_the_air(sheet, above, i, @cards.size)}
-      />
+      (at, scale) = flight(
+        sheet,
+        in_the_air(sheet, above, i, @cards.size),
+        if i == 0 { game.cue.recognized() } else { 0.0 },
+      )
+      <AirStroke stroke={game.plan.puzzle.hand[card]} card={card} at={at} scale={scale}/>
     }
   </g>
+}
+
+const air_scale = 0.52
+
+// The stroke that's being followed flies over to its twin in the landmark, and covers it exactly.
+fn flight(sheet: Sheet, from: Vector, part: F64) -> (Vector, F64) {
+  leg = game.legs.get(game.cue.leg) else return (from, air_scale)
+  found = leg.found else return (from, air_scale)
+  twin = marks(found.thing).first_where(it => it.stroke == leg.stroke)
+    else panic("the traveler picked something that doesn't match")
+  to = sheet.place(found.at) + Vector(F64(twin.x), F64(twin.y))
+  (from.toward(to, part), air_scale * (1.0 - part) + F64(twin.percent) / 100.0 * part)
 }

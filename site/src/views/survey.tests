@@ -1,0 +1,38 @@
+import test_tabs { BrowserTab, css, open_tab, wait }
+import ../playing { direct, mime }
+
+with test_tabs
+
+fn circle(tab: BrowserTab) -> List<Text> {
+  ["cx", "cy", "r"].filter_map(name => tab.attribute(css(".reach"), name))
+}
+
+test "a lost traveler's last choice is drawn, and the diary shows any other" {
+  tab = open_tab("/")
+  direct(tab, [3, 0])
+  expect circle(tab) == ["540", "255", "460"]
+  expect tab.texts(css(".sight-line text")) == ["hidden", "31 paces"]
+  expect tab.attribute(css(".sight-line.hidden text"), "x") == "700"
+
+  tab.click(css(".diary li:first-child button"))
+  expect circle(tab) == ["130", "580", "523"]
+  expect tab.texts(css(".sight-line text")) == ["35 paces"]
+
+  tab.click("Start over")
+  expect tab.count(css(".survey")) == 0
+}
+
+test "the stroke in the air lands on its twin" {
+  tab = open_tab("/")
+  mime(tab, [2])
+  tab.set_frame_rate(10)
+  tab.click("Send them off")
+  wait(3300ms)
+
+  // The kettle is at (330, 400), and its smoke is 20 to the right of that and 32 above.
+  expect tab.attribute(css(".air > g"), "transform") == "translate(350.0 368.0) scale(0.8)"
+  expect tab.attribute(css("[data-thing=kettle] > g"), "transform")
+    == "translate(20 -32) scale(0.8)"
+  expect tab.attribute(css(".air .stroke"), "d")
+    == tab.attribute(css("[data-thing=kettle] .stroke"), "d")
+}
