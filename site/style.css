@@ -49,6 +49,9 @@ h1 { margin: 0; font-size: 1.8rem; font-style: italic; font-weight: 400 }
 
 svg.glyph { display: block; width: 100%; height: 100%; margin: 0 }
 
+.landmark { transition: opacity 1.8s }
+.landmark path:not(.stroke) { transition: fill 0.9s }
+
 /* Pointing at a gesture shows everything that has its stroke. */
 .game:has([data-mimes=arch]:is(:hover, :focus-visible)) .landmark [data-stroke=arch],
 .game:has([data-mimes=ripple]:is(:hover, :focus-visible)) .landmark [data-stroke=ripple],

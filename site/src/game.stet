@@ -4,6 +4,7 @@ import ./journey { Beat, Cue, beats }
 import ./rules/plan { Plan }
 import ./rules/puzzle { Card }
 import ./rules/seeding { VillageNumber, puzzle_for }
+import ./rules/things { Stroke }
 import ./rules/village { Leg }
 
 pub type Phase = planning | walking | lost | arrived
@@ -13,6 +14,9 @@ const hurried_pace = 6.0
 pub var number: VillageNumber = requested_village() else 1
 pub var plan = Plan(puzzle_for(@number))
 pub var phase = Phase.planning
+
+// Every row that has been walked to its end here.
+pub var walks: List<List<Stroke>> = []
 
 // The latest walk, and how far through it the traveler is.
 pub var legs: List<Leg> = []
@@ -40,6 +44,7 @@ fn open(village: VillageNumber) {
   @number = village
   @plan = Plan(puzzle_for(village))
   call_back()
+  @walks = []
   @legs = []
   @cue = Cue {}
 }
@@ -60,9 +65,9 @@ pub fn add(card: Card) { arrange(@plan.cards + [card]) }
 
 pub fn take_back(card: Card) { arrange(@plan.cards.filter(it => it != card)) }
 
+// A finished painting is never walked over, so starting over from one takes a fresh sheet.
 pub fn start_over() {
-  call_back()
-  arrange([])
+  if @phase == :arrived { open(@number) } else { arrange([]) }
 }
 
 pub fn send() {
@@ -83,6 +88,7 @@ task walk {
   run while @phase == :walking
 
   for beat in beats(@legs) { await perform(beat) }
+  @walks.push(@plan.gestures())
   @phase = if @plan.arrives() { :arrived } else { :lost }
   @studied = if @phase == :lost { @legs.last() } else { none }
 }

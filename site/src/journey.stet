@@ -35,6 +35,9 @@ pub fn beats(legs: [Leg]) -> List<Beat> {
   script
 }
 
+// The last moment of a walk that ends at a landmark.
+pub fn Cue.at_end(legs: [Leg]) -> Cue { Cue { leg: legs.size - 1, act: :regard, part: 1.0 } }
+
 // How many gestures have come to something.
 pub fn Cue.legs_done(self) -> Int {
   if @act is :bow | :look | :walk { @leg } else { @leg + 1 }

@@ -14,7 +14,7 @@ pub view Haze() {
   </linearGradient>
 }
 
-pub view Backdrop(village: Village, sheet: Sheet, seed: Int) {
+pub view Backdrop(village: Village, sheet: Sheet, seed: Int, is_colored: Bool) {
   live taken =
     village.landmarks.map(it => it.at) + village.groves.map(it => it.center) + [village.start]
 
@@ -23,23 +23,28 @@ pub view Backdrop(village: Village, sheet: Sheet, seed: Int) {
     <path
       d={scenery.ridge(sheet.size().x, height, seed * 3 + i)}
       fill="url(#haze)"
-      opacity={0.45 + 0.2 * F64(i)}
+      opacity={(0.45 + 0.2 * F64(i)) * (if is_colored { 1.0 } else { 0.6 })}
       filter="url(#bleed)"
     />
   }
-  <Layers layers={scenery.meadow(sheet.size(), @taken.map(it => sheet.place(it)), seed)}/>
+  <Layers
+    layers={scenery.meadow(sheet.size(), @taken.map(it => sheet.place(it)), seed)}
+    is_colored={is_colored}
+  />
 }
 
-// A landmark is in plain ink until the traveler has been to see it.
-pub view Landmarks(village: Village, sheet: Sheet, visited: [Thing]) {
+// A landmark is in plain ink until the traveler has been to see it. In a finished painting,
+// the others sink back into the paper.
+pub view Landmarks(village: Village, sheet: Sheet, visited: [Thing], is_finished: Bool) {
   for i, grove in village.groves key i {
     <g class="grove" transform="translate({sheet.place(grove.center).svg()})">
-      <Layers layers={scenery.grove(F64(grove.radius), grove.center.x)}/>
+      <Layers layers={scenery.grove(F64(grove.radius), grove.center.x)} is_colored={is_finished}/>
     </g>
   }
   for landmark in village.landmarks key landmark.thing {
     <g
       class="landmark"
+      opacity={if is_finished and not visited.has(landmark.thing) { "0.4" }}
       data-thing={landmark.thing.name}
       role="img"
       aria-label={describe(landmark.thing)}

@@ -2,7 +2,8 @@
 import ../art/sheet { Sheet }
 import ../game
 import ./ink { Bleeding }
-import ./landscape { Backdrop, Haze, Landmarks }
+import ./landscape { Haze }
+import ./painting { Painting }
 import ./stage { Stage }
 
 var sheet = sheet_for_window()
@@ -19,13 +20,16 @@ task follow_window {
 }
 
 pub view Scene() {
-  live village = game.plan.puzzle.village
-
   <div class="scene" style.--shape={@sheet.size().x / @sheet.size().y}>
     <svg id="painting" viewBox="0 0 {@sheet.size().svg()}" role="group" aria-label="The village">
       <defs><Bleeding/><Haze/></defs>
-      <Backdrop village={@village} sheet={@sheet} seed={game.number}/>
-      <Landmarks village={@village} sheet={@sheet} visited={[]}/>
+      <Painting
+        number={game.number}
+        puzzle={game.plan.puzzle}
+        sheet={@sheet}
+        walks={game.walks}
+        under_way={game.legs_done}
+      />
     </svg>
     <svg viewBox="0 0 {@sheet.size().svg()}" aria-hidden="true"><Stage sheet={@sheet}/></svg>
   </div>

@@ -1,3 +1,4 @@
 .wet-prints { fill: var(--ink); transition: opacity 2.5s }
-.drying { opacity: 0.5 }
+.wet-prints.lost { opacity: 0.45 }
+.wet-prints.arrived { opacity: 0 }
 .puzzled { fill: var(--vermilion); font-size: 38px; font-style: italic }

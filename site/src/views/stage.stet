@@ -28,11 +28,13 @@ pub view Stage(sheet: Sheet) {
     />
   }
   if game.phase != :planning {
-    <g class="wet-prints" class.drying={game.phase != :walking}>
+    <g class="wet-prints {game.phase.name}">
       for i, walked in trodden(@trails, game.cue) key i { <path d={footprints(walked)}/> }
     </g>
   }
-  <Traveler pose={@pose}/>
+
+  // Once they have arrived, they're part of the painting.
+  if game.phase != :arrived { <Traveler pose={@pose}/> }
   <Air sheet={sheet} above={@pose.at}/>
   if game.phase != :planning and game.cue.act == :shrug {
     <text class="puzzled" x={@pose.at.x + 30.0} y={@pose.at.y - 58.0}>"?"</text>
