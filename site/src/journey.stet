@@ -35,7 +35,6 @@ pub fn beats(legs: [Leg]) -> List<Beat> {
   script
 }
 
-// The last moment of a walk that ends at a landmark.
 pub fn Cue.at_end(legs: [Leg]) -> Cue { Cue { leg: legs.size - 1, act: :regard, part: 1.0 } }
 
 // How many gestures have come to something.

@@ -84,7 +84,8 @@ pub fn wet(path: Str, width: F64) -> Text {
 const bristle_reach = [0.9, 1.0, 0.8, 0.98, 1.0, 0.86, 0.95]
 
 // The mark of a brush that's running dry, whose bristles part and let the paper show.
-pub fn dry(line: [Vector], width: F64) -> Text {
+// The less of a load it has, the more streaks there are.
+pub fn dry(line: [Vector], width: F64, load: F64 = 0.72) -> Text {
   count = F64(bristle_reach.size)
   var bristles = List<Text>()
   for i, reach in bristle_reach {
@@ -92,7 +93,7 @@ pub fn dry(line: [Vector], width: F64) -> Text {
       spread = width * pressure(part * 0.8)
       middle = spread * ((F64(i) + 0.5) / count - 0.5)
       flicker = 1.0 + 0.35 * (part * 5.0 * pi + F64(i) * 2.4).sin()
-      half = spread / count * max(1.0 - (part / reach).powi(5), 0.0) * flicker * 0.72
+      half = spread / count * max(1.0 - (part / reach).powi(5), 0.0) * flicker * load
       (middle - half, middle + half)
     }))
   }

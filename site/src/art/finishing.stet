@@ -21,8 +21,9 @@ pub fn road(trail: Trail) -> List<Layer> {
   }
 
   [
-    wash(:umber, brush.dry(trail, 52), 0.1),
-    wash(:ink, brush.dry(trail, 28), 0.3),
+    wash(:indigo, brush.dry(trail, 66, load: 0.6), 0.12),
+    spots(:ink, brush.dry(trail, 40, load: 0.4), 0.12),
+    spots(:ink, brush.dry(trail, 31, load: 0.2), 0.22),
     spots(:ink, footprints(trail) + spatter, 0.8),
     spots(:vermilion, petals, 0.5),
   ]

@@ -2,8 +2,8 @@
 import ../art/finishing
 import ../art/paint { Pigment }
 import ../art/sheet { Sheet }
-import ../art/trail { footprints, trail_of }
-import ../journey { Cue, pose_at }
+import ../art/trail { Trail, footprints, trail_of }
+import ../journey { Cue, pose_at, trodden }
 import ../rules/puzzle { Puzzle }
 import ../rules/things { Stroke, Thing }
 import ../rules/village { Leg, Village }
@@ -56,10 +56,15 @@ pub view Painting(
 
 fn things_found(legs: [Leg]) -> List<Thing> { legs.filter_map(leg => leg.found?.thing) }
 
+// The last trail stops where the traveler did, a little short of the landmark.
+fn walked(village: Village, sheet: Sheet, legs: [Leg]) -> List<Trail> {
+  trodden(legs.map(leg => trail_of(leg, village, sheet)), Cue.at_end(legs))
+}
+
 view OldWalk(village: Village, sheet: Sheet, row: List<Stroke>) {
   <path
     class="old-walk"
-    d={village.walk(row).map(leg => footprints(trail_of(leg, village, sheet))).join(" ")}
+    d={walked(village, sheet, village.walk(row)).map(it => footprints(it)).join(" ")}
   />
 }
 
@@ -72,7 +77,9 @@ view Road(village: Village, sheet: Sheet, route: [Leg]) {
       <g transform="translate({sheet.place(leg.end()).svg()})">
         <Layers layers={finishing.glow()}/>
       </g>
-      <g class="road"><Layers layers={finishing.road(trail_of(leg, village, sheet))}/></g>
+    }
+    for i, it in walked(village, sheet, route) key i {
+      <g class="road"><Layers layers={finishing.road(it)}/></g>
     }
   </g>
 }
