@@ -34,9 +34,6 @@ body { background: var(--desk) }
   background: none;
 }
 
-.game > header { grid-area: header }
-h1 { margin: 0; font-size: 1.8rem; font-style: italic; font-weight: 400 }
-
 .easel {
   grid-area: easel;
   position: sticky;
@@ -71,6 +68,5 @@ svg.glyph { display: block; width: 100%; height: 100%; margin: 0 }
     padding: 0.5rem 0.75rem 1rem;
   }
 
-  h1 { font-size: 1.1rem }
   .easel { position: static; height: clamp(24rem, 100svh - 19.5rem, 152vw) }
 }

@@ -1,7 +1,9 @@
 import site
+import widgets/tooltips { Tooltips }
 import ./game
 import ./views/diary { Diary }
 import ./views/scene { Scene }
+import ./views/signpost { Signpost }
 import ./views/sketch { Sketch }
 import ./views/tray { Tray }
 
@@ -9,10 +11,11 @@ const config = site.Config { base: "./" }
 
 view Page() {
   <main class="game light">
-    <header><h1>"Directions Without Words"</h1></header>
+    <Signpost/>
     <Sketch/>
     <div class="easel"><Scene key={game.number}/></div>
     <Tray key={game.number}/>
     <Diary/>
+    <Tooltips/>
   </main>
 }

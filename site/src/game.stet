@@ -1,22 +1,22 @@
 // The state of play in the village that's open.
 import router
+import ./album
 import ./journey { Beat, Cue, beats }
 import ./rules/plan { Plan }
 import ./rules/puzzle { Card }
 import ./rules/seeding { VillageNumber, puzzle_for }
-import ./rules/things { Stroke }
 import ./rules/village { Leg }
 
 pub type Phase = planning | walking | lost | arrived
 
 const hurried_pace = 6.0
 
-pub var number: VillageNumber = requested_village() else 1
+pub var number: VillageNumber = requested_village() else album.first_unfinished()
 pub var plan = Plan(puzzle_for(@number))
 pub var phase = Phase.planning
 
 // Every row that has been walked to its end here.
-pub var walks: List<List<Stroke>> = []
+pub var walks: List<List<Card>> = []
 
 // The latest walk, and how far through it the traveler is.
 pub var legs: List<Leg> = []
@@ -37,16 +37,31 @@ fn requested_village() -> VillageNumber? {
 task follow_address {
   restart on router.url
 
-  open(requested_village() else 1)
+  match requested_village() {
+    some(village) => open(village)
+    none => router.replace("?village={album.first_unfinished()}")
+  }
 }
 
+pub fn go_to(village: VillageNumber) { router.push("?village={village}") }
+
+// A village that has been crossed opens on its finished painting.
 fn open(village: VillageNumber) {
   @number = village
-  @plan = Plan(puzzle_for(village))
-  call_back()
+  take_fresh_sheet()
+  @walks = album.walks_in(village) else return
+  arrange(@walks[@walks.size - 1])
+  @legs = @plan.puzzle.village.walk(@plan.gestures())
+  @cue = Cue.at_end(@legs)
+  @phase = :arrived
+}
+
+pub fn take_fresh_sheet() {
+  @plan = Plan(puzzle_for(@number))
   @walks = []
   @legs = []
   @cue = Cue {}
+  call_back()
 }
 
 // Changing the row calls a lost traveler back to the start.
@@ -64,11 +79,6 @@ pub fn study(leg: Leg?) { @studied = leg }
 pub fn add(card: Card) { arrange(@plan.cards + [card]) }
 
 pub fn take_back(card: Card) { arrange(@plan.cards.filter(it => it != card)) }
-
-// A finished painting is never walked over, so starting over from one takes a fresh sheet.
-pub fn start_over() {
-  if @phase == :arrived { open(@number) } else { arrange([]) }
-}
 
 pub fn send() {
   if @phase != :planning or @plan.cards.is_empty() { return }
@@ -88,9 +98,15 @@ task walk {
   run while @phase == :walking
 
   for beat in beats(@legs) { await perform(beat) }
-  @walks.push(@plan.gestures())
-  @phase = if @plan.arrives() { :arrived } else { :lost }
-  @studied = if @phase == :lost { @legs.last() } else { none }
+  @walks.push(@plan.cards)
+  if @plan.arrives() {
+    @phase = :arrived
+    @studied = none
+    album.keep(@number, @walks)
+  } else {
+    @phase = :lost
+    @studied = @legs.last()
+  }
 }
 
 fn perform(beat: Beat) {

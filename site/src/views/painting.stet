@@ -4,8 +4,8 @@ import ../art/paint { Pigment }
 import ../art/sheet { Sheet }
 import ../art/trail { Trail, footprints, trail_of }
 import ../journey { Cue, pose_at, trodden }
-import ../rules/puzzle { Puzzle }
-import ../rules/things { Stroke, Thing }
+import ../rules/puzzle { Card, Puzzle, gestures_of }
+import ../rules/things { Thing }
 import ../rules/village { Leg, Village }
 import ./ink { Brushstroke, Layers }
 import ./landscape { Backdrop, Landmarks }
@@ -19,22 +19,19 @@ pub view Painting(
   number: Int,
   puzzle: Puzzle,
   sheet: Sheet,
-  walks: [List<Stroke>],
+  walks: [List<Card>],
   under_way: [Leg] = [],
 ) {
   live village = puzzle.village
-  live route = @village.walk(walks.last() else [])
+  live tries = walks.map(row => @village.walk(gestures_of(row, puzzle.hand)))
+  live route = @tries.last() else []
   live is_finished = @route.last()?.end() == puzzle.goal.at
-  live visits = if @is_finished {
-    @route
-  } else {
-    walks.flat_map(row => @village.walk(row)) + under_way
-  }
+  live visits = if @is_finished { @route } else { @tries.flat_map(legs => legs) + under_way }
 
   <Backdrop village={@village} sheet={sheet} seed={number} is_colored={@is_finished}/>
   <g fill={Pigment.ink.color} fill-opacity="0.13">
-    for i, row in walks if i >= walks.size - walks_shown key i {
-      <OldWalk village={@village} sheet={sheet} row={row}/>
+    for i, legs in @tries if i >= walks.size - walks_shown key i {
+      <OldWalk village={@village} sheet={sheet} legs={legs}/>
     }
   </g>
   if @is_finished {
@@ -61,11 +58,8 @@ fn walked(village: Village, sheet: Sheet, legs: [Leg]) -> List<Trail> {
   trodden(legs.map(leg => trail_of(leg, village, sheet)), Cue.at_end(legs))
 }
 
-view OldWalk(village: Village, sheet: Sheet, row: List<Stroke>) {
-  <path
-    class="old-walk"
-    d={walked(village, sheet, village.walk(row)).map(it => footprints(it)).join(" ")}
-  />
+view OldWalk(village: Village, sheet: Sheet, legs: [Leg]) {
+  <path class="old-walk" d={walked(village, sheet, legs).map(it => footprints(it)).join(" ")}/>
 }
 
 view Road(village: Village, sheet: Sheet, route: [Leg]) {

@@ -38,7 +38,7 @@ test "every thing is drawn with just the strokes that mime it, over the rest of 
     for landmark in puzzle.village.landmarks {
       if not seen.add(landmark.thing) { continue }
       drawing = "[data-thing={landmark.thing.name}]"
-      mimes = Stroke.all.filter(stroke => landmark.thing.has_shape(stroke))
+      mimes = things.Stroke.all.filter(stroke => landmark.thing.has_shape(stroke))
       expect tab.count(css("{drawing} .stroke")) == mimes.size
       expect tab.count(css("{drawing} > g ~ path")) == 0
       for stroke in mimes {

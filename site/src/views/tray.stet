@@ -1,7 +1,9 @@
 // The gestures that there are to spend, and the row that they go in.
+import icons { Icon }
 import extra/sortable { Move, Sortable }
 import ../game
 import ../rules/puzzle { Card }
+import ../rules/seeding { last_village }
 import ./ink { Glyph }
 
 pub view Tray() {
@@ -13,6 +15,15 @@ pub view Tray() {
       <button class="primary" aria-disabled={game.plan.cards.is_empty()} on.click={go_on()}>
         {next_step()}
       </button>
+      if game.phase == :arrived {
+        <button
+          aria-label="Paint it again"
+          data-tip="Paint it again"
+          on.click={game.take_fresh_sheet()}
+        >
+          <Icon name={icons.rotate_ccw}/>
+        </button>
+      }
     </div>
   </section>
 }
@@ -21,7 +32,12 @@ fn next_step() -> Str {
   match game.phase {
     :planning => "Send them off"
     :walking => if game.cue.act == :bow { "They bow…" } else { "Hurry them along" }
-    :lost | :arrived => "Start over"
+    :lost => "Start over"
+    :arrived => if game.number == last_village {
+      "Back to the first village"
+    } else {
+      "On to the next village"
+    }
   }
 }
 
@@ -29,7 +45,8 @@ pub fn go_on() {
   match game.phase {
     :planning => game.send()
     :walking => game.hurry()
-    :lost | :arrived => game.start_over()
+    :lost => game.arrange([])
+    :arrived => game.go_to(game.number % last_village + 1)
   }
 }
 

@@ -1,0 +1,58 @@
+import test_tabs { css, open_tab, wait }
+import ./playing { direct, headline, mime, row }
+
+with test_tabs
+
+test "a finished painting is still there later, and a new visit starts at the next village" {
+  tab = open_tab("/")
+  direct(tab, [0])
+  direct(tab, [1])
+  tab.click("On to the next village")
+  expect tab.is_visible("Village 2") and row(tab) == [] and tab.count(css(".old-walk")) == 0
+
+  tab.back()
+  tab.reload()
+  expect headline(tab) == "The bridge, just like the sketch!"
+  expect tab.count(css(".old-walk")) == 2 and tab.count(css(".what")) == 2
+  expect open_tab("/").is_visible("Village 2")
+}
+
+test "a village can be painted again, and keeps its old painting until the new one is done" {
+  tab = open_tab("/")
+  direct(tab, [0, 1])
+  tab.click("Paint it again")
+  expect row(tab) == [] and tab.count(css(".road")) == 0
+  direct(tab, [2])
+  tab.reload()
+  expect tab.count(css(".road")) == 2
+
+  tab.click("Paint it again")
+  direct(tab, [1, 0])
+  expect tab.stored(:local, "album") == `{"entries":[{"village":1,"walks":[[1,0]]}]}`
+}
+
+test "leaving in the middle of a walk ends it" {
+  tab = open_tab("/")
+  mime(tab, [0, 1])
+  tab.set_frame_rate(10)
+  tab.click("Send them off")
+  wait(7s)
+  tab.click("Next village")
+  wait(20s)
+  expect headline(tab) == "The traveler wants the parasol." and tab.count(css(".what")) == 0
+  expect tab.stored(:local, "album") is none
+}
+
+test "a saved walk that breaks the rules, or doesn't arrive, is ignored" {
+  tab = open_tab("/?village=1")
+  for walks in ["[]", "[[],[0,1]]", "[[0,0]]", "[[9],[0,1]]", "[[2]]", "7"] {
+    tab.store(:local, "album", `{"entries":[{"village":1,"walks":` + walks + "}]}")
+    tab.reload()
+    expect headline(tab) == "The traveler wants the bridge."
+  }
+}
+
+test "the road has two ends" {
+  expect open_tab("/?village=1").is_disabled("Previous village")
+  expect open_tab("/?village=999").is_disabled("Next village")
+}
