@@ -44,6 +44,10 @@ body { background: var(--desk) }
   container-type: size;
 }
 
+dialog, dialog.light { background: var(--desk) }
+dialog > header { display: flex; align-items: center; justify-content: space-between }
+dialog h2 { margin: 0; font-size: 1.5rem; font-style: italic; font-weight: 400 }
+
 svg.glyph { display: block; width: 100%; height: 100%; margin: 0 }
 
 .landmark { transition: opacity 1.8s }

@@ -43,7 +43,9 @@ task follow_address {
   }
 }
 
-pub fn go_to(village: VillageNumber) { router.push("?village={village}") }
+pub fn go_to(village: VillageNumber) {
+  if village == @number { open(village) } else { router.push("?village={village}") }
+}
 
 // A village that has been crossed opens on its finished painting.
 fn open(village: VillageNumber) {

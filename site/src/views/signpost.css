@@ -1,6 +1,7 @@
 header { grid-area: header; border-bottom: 1px solid var(--rule) }
 h1 { margin: 0; font-size: 2rem; font-style: italic; font-weight: 400 }
 nav { display: flex; align-items: center; gap: 0; margin: 0.2rem -0.4rem }
+.album { margin-left: auto }
 .place { padding: 0 0.2rem; white-space: nowrap }
 
 @media (orientation: portrait), (max-width: 640px) {

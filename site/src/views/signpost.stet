@@ -2,8 +2,11 @@
 import icons { Icon }
 import ../game
 import ../rules/seeding { last_village }
+import ./gallery { Gallery }
 
 pub view Signpost() {
+  var shows_album = false
+
   <header>
     <h1>"Directions Without Words"</h1>
     <nav aria-label="Villages">
@@ -26,6 +29,10 @@ pub view Signpost() {
       >
         <Icon name={icons.chevron_right}/>
       </button>
+      <button class="ghost small album" on.click={@shows_album = true}>
+        <Icon name={icons.images}/>"Album"
+      </button>
     </nav>
   </header>
+  if @shows_album { <Gallery on.close={@shows_album = false}/> }
 }

@@ -4,6 +4,7 @@ import extra/sortable { Move, Sortable }
 import ../game
 import ../rules/puzzle { Card }
 import ../rules/seeding { last_village }
+import ../saving { save_painting }
 import ./ink { Glyph }
 
 pub view Tray() {
@@ -16,6 +17,13 @@ pub view Tray() {
         {next_step()}
       </button>
       if game.phase == :arrived {
+        <button
+          aria-label="Save the painting"
+          data-tip="Save the painting"
+          on.click={save_painting()}
+        >
+          <Icon name={icons.download}/>
+        </button>
         <button
           aria-label="Paint it again"
           data-tip="Paint it again"

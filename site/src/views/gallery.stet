@@ -1,0 +1,62 @@
+// The album, open at one of its pages.
+import icons { Icon }
+import widgets/dialog { Dialog }
+import ../album
+import ../art/sheet { Sheet }
+import ../game
+import ../rules/seeding { VillageNumber, puzzle_for }
+import ./painting { Painting }
+
+// Each picture is a whole village, so only a few are drawn at once.
+const page_size = 6
+
+pub view Gallery(on.close) {
+  var page = (album.villages.find(game.number) else max(album.villages.size - 1, 0)) / page_size
+  live page_count = album.villages.size.ceil_div(page_size)
+
+  <Dialog class="gallery light" aria-label="Your album" on.close={on.close()}>
+    <header>
+      <h2>"Your album"</h2>
+      <button class="ghost icon" aria-label="Close" on.click={on.close()}>
+        <Icon name={icons.x}/>
+      </button>
+    </header>
+    if album.villages.is_empty() {
+      <p>"There's nothing here yet. Each traveler who arrives leaves you a painting."</p>
+    }
+    <div class="pictures">
+      for i, village in album.villages if i / page_size == @page key village {
+        <Picture
+          village={village}
+          on.choose={
+            game.go_to(village)
+            on.close()
+          }
+        />
+      }
+    </div>
+    if @page_count > 1 {
+      <footer>
+        <button disabled={@page == 0} on.click={@page -= 1}>"Earlier"</button>
+        <span>"Page {@page + 1} of {@page_count}"</span>
+        <button disabled={@page + 1 >= @page_count} on.click={@page += 1}>"Later"</button>
+      </footer>
+    }
+  </Dialog>
+}
+
+view Picture(village: VillageNumber, on.choose) {
+  live puzzle = puzzle_for(village)
+
+  <button class="plain picture" on.click={on.choose()}>
+    <svg viewBox="0 0 {Sheet.wide.size().svg()}" aria-hidden="true">
+      <Painting
+        number={village}
+        puzzle={@puzzle}
+        sheet={:wide}
+        walks={album.walks_in(village) else []}
+      />
+    </svg>
+    <span>"{village}. To the {@puzzle.goal.thing.label}"</span>
+  </button>
+}

@@ -1,0 +1,47 @@
+import json
+import test_tabs { css, open_tab }
+import ../playing { direct, headline }
+import ../rules/seeding { puzzle_for }
+
+with test_tabs
+
+test "the album starts empty, and gains a painting when a traveler arrives" {
+  tab = open_tab("/")
+  tab.click("Album")
+  expect tab.has_text(css("dialog"), "nothing here yet")
+  tab.click("Close")
+  direct(tab, [0, 1])
+  tab.click("Paint it again")
+  tab.click("Album")
+  tab.click("1. To the bridge")
+  expect headline(tab) == "The bridge, just like the sketch!" and tab.count(css("dialog")) == 0
+}
+
+test "a long album has pages, in the order of the villages" {
+  set_time_limit(120s)
+  tab = open_tab("/")
+  entries = [7, 1, 2, 3, 4, 5, 6].map(
+    village => "\{\"village\":{village},\"walks\":[{json.encode(puzzle_for(village).solution)}]}"
+  )
+  tab.store(:local, "album", "\{\"entries\":[{entries.join(",")}]}")
+  tab.click("Album")
+  expect tab.texts(css(".picture > span")) == [
+    "1. To the bridge", "2. To the parasol", "3. To the bridge", "4. To the mushroom",
+    "5. To the boat", "6. To the banner",
+  ]
+  tab.click("Later")
+  expect tab.is_visible("Page 2 of 2") and tab.is_disabled("Later")
+  tab.click("7. To the bridge")
+  expect tab.is_visible("Village 7") and tab.count(css(".road")) == 4
+}
+
+test "a finished painting can be saved, with all that it refers to" {
+  tab = open_tab("/")
+  direct(tab, [0, 1])
+  tab.click("Save the painting")
+  file = tab.downloads()[0]
+  expect file.name == "village-1.svg"
+  for part in [`xmlns="http://www.w3.org/2000/svg"`, `id="bleed"`, `id="haze"`, "To the bridge"] {
+    expect file.body.contains(part)
+  }
+}
