@@ -26,8 +26,12 @@ var pace = 1.0
 // The turn that the player is looking into.
 pub var studied: Leg? = none
 
+var hints_taken = 0
+
 pub live legs_done: List<Leg> = @legs[..@cue.legs_done()]
 pub live can_arrange = @phase is :planning | :lost
+pub live can_hint = @can_arrange and not @walks.is_empty()
+pub live shows_hint = @hints_taken > 0 and @plan.cards == @plan.puzzle.solution[..@hints_taken]
 
 fn requested_village() -> VillageNumber? {
   text = try router.query("village")
@@ -61,6 +65,7 @@ fn open(village: VillageNumber) {
 pub fn take_fresh_sheet() {
   @plan = Plan(puzzle_for(@number))
   @walks = []
+  @hints_taken = 0
   @legs = []
   @cue = Cue {}
   call_back()
@@ -81,6 +86,13 @@ pub fn study(leg: Leg?) { @studied = leg }
 pub fn add(card: Card) { arrange(@plan.cards + [card]) }
 
 pub fn take_back(card: Card) { arrange(@plan.cards.filter(it => it != card)) }
+
+// Each hint lays out one more gesture of a row that works.
+pub fn hint() {
+  if not @can_hint { return }
+  @hints_taken = min(@hints_taken + 1, @plan.puzzle.solution.size)
+  arrange(@plan.puzzle.solution[..@hints_taken])
+}
 
 pub fn send() {
   if @phase != :planning or @plan.cards.is_empty() { return }

@@ -43,3 +43,17 @@ test "the row can't be changed during a walk, and a double click doesn't hurry i
   expect tab.is_visible("Hurry them along")
   expect tab.is_disabled("Mime the tall line") and tab.is_disabled("Take back the ripple")
 }
+
+test "after a wrong turn, each hint gives one more gesture of a way across" {
+  tab = open_tab("/?village=3")
+  expect not tab.is_visible("Hint")
+  direct(tab, [3])
+  tab.click("Hint")
+  expect row(tab) == ["line"]
+  tab.click("Hint")
+  expect row(tab) == ["line", "arch"]
+  tab.double_click("Hint")
+  expect row(tab) == ["line", "arch", "arch"]
+  direct(tab, [])
+  expect headline(tab) == "The bridge, just like the sketch!" and not tab.is_visible("Hint")
+}

@@ -35,6 +35,10 @@ fn headline() -> Text {
 
 fn detail() -> Str {
   match game.phase {
+    :planning if game.shows_hint and game.plan.is_full() =>
+      "A passing neighbor shows you the whole way."
+    :planning if game.shows_hint =>
+      "A passing neighbor shows you how to begin. The rest is up to you."
     :planning | :walking =>
       "Each gesture sends them to the nearest thing in sight with that black stroke."
     :lost => "Take a gesture back, or add one. A wrong turn can be part of the way."

@@ -16,6 +16,7 @@ pub view Tray() {
       <button class="primary" aria-disabled={game.plan.cards.is_empty()} on.click={go_on()}>
         {next_step()}
       </button>
+      if game.can_hint { <button on.click={game.hint()}>"Hint"</button> }
       if game.phase == :arrived {
         <button
           aria-label="Save the painting"
