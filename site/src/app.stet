@@ -1,6 +1,7 @@
 import site
 import widgets/tooltips { Tooltips }
 import ./game
+import ./keys
 import ./views/diary { Diary }
 import ./views/scene { Scene }
 import ./views/signpost { Signpost }
@@ -10,7 +11,7 @@ import ./views/tray { Tray }
 const config = site.Config { base: "./" }
 
 view Page() {
-  <main class="game light">
+  <main class="game light" on.keydown={keys.press(event)}>
     <Signpost/>
     <Sketch/>
     <div class="easel"><Scene key={game.number}/></div>

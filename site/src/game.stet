@@ -4,7 +4,7 @@ import ./album
 import ./journey { Beat, Cue, beats }
 import ./rules/plan { Plan }
 import ./rules/puzzle { Card }
-import ./rules/seeding { VillageNumber, puzzle_for }
+import ./rules/seeding { VillageNumber, last_village, puzzle_for }
 import ./rules/village { Leg }
 
 pub type Phase = planning | walking | lost | arrived
@@ -94,7 +94,17 @@ pub fn hint() {
   arrange(@plan.puzzle.solution[..@hints_taken])
 }
 
-pub fn send() {
+// This is what the main button does.
+pub fn go_on() {
+  match @phase {
+    :planning => send()
+    :walking => hurry()
+    :lost => arrange([])
+    :arrived => go_to(@number % last_village + 1)
+  }
+}
+
+fn send() {
   if @phase != :planning or @plan.cards.is_empty() { return }
   @legs = @plan.puzzle.village.walk(@plan.gestures())
   @cue = Cue {}
@@ -104,7 +114,7 @@ pub fn send() {
 }
 
 // The bow can't be hurried, so a double click on Send doesn't spoil the walk.
-pub fn hurry() {
+fn hurry() {
   if @cue.act != :bow { @pace = hurried_pace }
 }
 

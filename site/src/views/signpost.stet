@@ -3,9 +3,11 @@ import icons { Icon }
 import ../game
 import ../rules/seeding { last_village }
 import ./gallery { Gallery }
+import ./help { Help }
 
 pub view Signpost() {
   var shows_album = false
+  var shows_help = false
 
   <header>
     <h1>"Directions Without Words"</h1>
@@ -32,7 +34,9 @@ pub view Signpost() {
       <button class="ghost small album" on.click={@shows_album = true}>
         <Icon name={icons.images}/>"Album"
       </button>
+      <button class="ghost small" on.click={@shows_help = true}>"How to play"</button>
     </nav>
   </header>
+  if @shows_help { <Help on.close={@shows_help = false}/> }
   if @shows_album { <Gallery on.close={@shows_album = false}/> }
 }

@@ -13,7 +13,7 @@ pub view Tray() {
     <Row/>
     <div class="actions">
       // One button serves every phase, so the keyboard's focus stays on it.
-      <button class="primary" aria-disabled={game.plan.cards.is_empty()} on.click={go_on()}>
+      <button class="primary" aria-disabled={game.plan.cards.is_empty()} on.click={game.go_on()}>
         {next_step()}
       </button>
       if game.can_hint { <button on.click={game.hint()}>"Hint"</button> }
@@ -47,15 +47,6 @@ fn next_step() -> Str {
     } else {
       "On to the next village"
     }
-  }
-}
-
-pub fn go_on() {
-  match game.phase {
-    :planning => game.send()
-    :walking => game.hurry()
-    :lost => game.arrange([])
-    :arrived => game.go_to(game.number % last_village + 1)
   }
 }
 

@@ -1,0 +1,45 @@
+import icons { Icon }
+import widgets/dialog { Dialog }
+import widgets/shortcuts
+import ../keys
+import ../rules/things { Thing }
+import ./ink { Brushstroke, Portrait }
+
+pub view Help(on.close) {
+  <Dialog class="help light" aria-label="How to play" on.close={on.close()}>
+    <header>
+      <h2>"How to play"</h2>
+      <button class="ghost icon" aria-label="Close" on.click={on.close()}>
+        <Icon name={icons.x}/>
+      </button>
+    </header>
+    <svg
+      class="meanings"
+      viewBox="0 -55 540 105"
+      role="img"
+      aria-label="The same arch in a bridge, a cat and a tortoise"
+    >
+      <g transform="translate(50 0)"><Brushstroke stroke={:arch}/></g>
+      for i, thing in [Thing.bridge, Thing.cat, Thing.tortoise] key thing {
+        <g transform="translate({190 + 142 * i} 0)"><Portrait thing={thing}/></g>
+      }
+    </svg>
+    <p>"Line up a few gestures that will lead the traveler to the place in their sketch."</p>
+    <ul>
+      <li>
+        "For each gesture, they walk to the "
+        <b>"nearest thing in sight"</b>
+        " that has that stroke in it. Only the bold black strokes count, and some things have two."
+      </li>
+      <li><b>"Clumps of trees block the view."</b> " Nothing else does."</li>
+      <li>
+        "They never pick the thing that they're standing at, so the same gesture twice leads somewhere new."
+      </li>
+      <li>"If nothing in sight matches, they shrug, and the gesture is spent."</li>
+    </ul>
+    <p>
+      "Try as often as you like. After a walk, point at a line of its story to see what they saw."
+    </p>
+    <shortcuts.Sheet class="keys" commands={keys.commands}/>
+  </Dialog>
+}
