@@ -48,7 +48,7 @@ dialog, dialog.light { background: var(--desk) }
 dialog > header { display: flex; align-items: center; justify-content: space-between }
 dialog h2 { margin: 0; font-size: 1.5rem; font-style: italic; font-weight: 400 }
 
-svg.glyph { display: block; width: 100%; height: 100%; margin: 0 }
+.lone-stroke { display: block; width: 100%; height: 100% }
 
 .landmark { transition: opacity 1.8s }
 .landmark path:not(.stroke) { transition: fill 0.9s }
@@ -72,5 +72,5 @@ svg.glyph { display: block; width: 100%; height: 100%; margin: 0 }
     padding: 0.5rem 0.75rem 1rem;
   }
 
-  .easel { position: static; height: clamp(24rem, 100svh - 19.5rem, 152vw) }
+  .easel { position: static; height: clamp(28rem, 100svh - 21.5rem, 152vw) }
 }

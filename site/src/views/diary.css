@@ -1,5 +1,6 @@
 .diary { grid-area: diary; margin: 0 -0.4rem; padding: 0; overflow-y: auto; list-style: none }
 li { margin: 0 }
+.advice { grid-area: diary; margin: 0; color: var(--faded-ink); font-style: italic; line-height: 1.3 }
 
 .entry {
   display: grid;

@@ -6,6 +6,11 @@ import ./ink { Glyph }
 pub view Diary() {
   live puzzle = game.plan.puzzle
 
+  if game.legs.is_empty() {
+    <p class="advice">
+      "Press a gesture to add it to your directions. Clumps of trees block the view, and a misunderstanding may be just what you need."
+    </p>
+  }
   <ol class="diary" aria-label="What happened" aria-live="polite" follow={game.legs_done.size}>
     for i, leg in game.legs_done key i {
       <li>

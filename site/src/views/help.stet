@@ -33,7 +33,7 @@ pub view Help(on.close) {
       </li>
       <li><b>"Clumps of trees block the view."</b> " Nothing else does."</li>
       <li>
-        "They never pick the thing that they're standing at, so the same gesture twice leads somewhere new."
+        "They never pick the thing that they're standing at, so the same gesture twice leads on to another."
       </li>
       <li>"If nothing in sight matches, they shrug, and the gesture is spent."</li>
     </ul>

@@ -44,7 +44,7 @@ pub view Brushstroke(stroke: Stroke) {
 
 // A stroke by itself, for a card or a line of text.
 pub view Glyph(stroke: Stroke) {
-  <svg class="glyph" viewBox="-50 -50 100 100" aria-hidden="true">
+  <svg class="lone-stroke" viewBox="-50 -50 100 100" aria-hidden="true">
     <Brushstroke stroke={stroke}/>
   </svg>
 }

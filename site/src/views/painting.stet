@@ -88,7 +88,7 @@ view Inscription(number: Int, route: [Leg]) {
     fill={Pigment.ink.color}
   >
     <text x="94" y="53" font-size="32">"To the {@names[@names.size - 1]}"</text>
-    <text x="95" y="78" font-size="18">"by way of {in_words(@names[..@names.size - 1])}"</text>
+    <text x="95" y="78" font-size="18">"by way of the {in_words(@names[..@names.size - 1])}"</text>
     for i, leg in route key i {
       <g transform="translate({109 + 36 * i} 106) scale(0.3)"><Brushstroke stroke={leg.stroke}/></g>
     }

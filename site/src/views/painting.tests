@@ -22,7 +22,7 @@ test "arriving finishes the painting, and names the way that was taken" {
   tab = open_tab("/?village=12")
   direct(tab, [3, 4, 0, 1, 2])
   expect tab.texts(css(".inscription text"))
-    == ["To the stream", "by way of heron, pine, parasol and snake", "12"]
+    == ["To the stream", "by way of the heron, pine, parasol and snake", "12"]
   expect tab.count(css(".road")) == 5 and tab.count(css(".traveler")) == 1
   expect tab.count(css(".landmark[opacity]")) == 7
 }

@@ -41,7 +41,7 @@ fn detail() -> Str {
       "A passing neighbor shows you how to begin. The rest is up to you."
     :planning | :walking =>
       "Each gesture sends them to the nearest thing in sight with that black stroke."
-    :lost => "Take a gesture back, or add one. A wrong turn can be part of the way."
+    :lost => "Change your directions to call them back. A wrong turn can be part of the way."
     :arrived => "They bow their thanks, and the footprints dry."
   }
 }

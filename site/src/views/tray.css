@@ -38,8 +38,10 @@ h2 small { margin-left: 0.5em; font-size: 0.85rem; letter-spacing: 0; text-trans
 
 .slots :global(li button:not(.tile)) { align-self: center; margin: -0.4rem 0; rotate: 90deg; opacity: 0.6 }
 .slots .tile { opacity: 1 }
-.filled { visibility: hidden }
+.filled, .locked :global(li button:not(.tile)) { visibility: hidden }
+.locked { pointer-events: none }
 
 .actions { display: flex; gap: 0.5rem }
 .actions button { min-height: 2.75rem; font-size: 1rem }
 .actions .primary { flex: 1; font-size: 1.1rem }
+.actions button:not(.primary) { background: var(--paper); box-shadow: var(--lift) }

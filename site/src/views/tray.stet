@@ -82,7 +82,7 @@ view Row() {
 
   <div class="directions">
     <h2>"Your directions " <small>"{game.plan.cards.size} of {@room}"</small></h2>
-    <div class="slots">
+    <div class="slots" class.locked={not game.can_arrange}>
       <div class="tiles" aria-hidden="true">
         for slot in 1..=@room {
           <span class="slot" class.filled={slot <= game.plan.cards.size}>"{slot}"</span>
