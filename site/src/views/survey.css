@@ -19,3 +19,7 @@ text {
 }
 
 @keyframes appear { from { opacity: 0 } }
+
+@media (max-width: 600px) {
+  text { font-size: 30px }
+}

@@ -45,3 +45,11 @@ h2 small { margin-left: 0.5em; font-size: 0.85rem; letter-spacing: 0; text-trans
 .actions button { min-height: 2.75rem; font-size: 1rem }
 .actions .primary { flex: 1; font-size: 1.1rem }
 .actions button:not(.primary) { background: var(--paper); box-shadow: var(--lift) }
+
+@media (orientation: portrait), (max-width: 640px) {
+  .tray { --tile: min(2.9rem, 13.4vw); --between: 0.4rem; gap: 0.45rem }
+  .hand, .directions { justify-self: center }
+
+  /* There's no room for the headings, but screen readers still get them. */
+  h2 { position: absolute; width: 1px; height: 1px; overflow: hidden; clip-path: inset(50%) }
+}

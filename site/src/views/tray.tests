@@ -29,3 +29,10 @@ test "the row can be put in another order" {
   tab.press("space")
   expect row(tab) == ["line", "ripple"]
 }
+
+test "dragging a gesture moves it, and doesn't take it back" {
+  tab = open_tab("/")
+  mime(tab, [2, 3])
+  tab.drag("Take back the ripple", "Take back the tall line")
+  expect row(tab) == ["line", "ripple"]
+}
