@@ -3,7 +3,7 @@ import router
 import ./album
 import ./journey { Beat, Cue, beats }
 import ./rules/plan { Plan }
-import ./rules/puzzle { Card }
+import ./rules/puzzle { Card, gestures_of }
 import ./rules/seeding { VillageNumber, last_village, puzzle_for }
 import ./rules/village { Leg }
 
@@ -87,10 +87,13 @@ pub fn add(card: Card) { arrange(@plan.cards + [card]) }
 
 pub fn take_back(card: Card) { arrange(@plan.cards.filter(it => it != card)) }
 
-// Each hint lays out one more gesture of a row that works.
+// Each hint lays out one more gesture of a row that works, and keeps any that were right already.
 pub fn hint() {
   if not @can_hint { return }
-  @hints_taken = min(@hints_taken + 1, @plan.puzzle.solution.size)
+  way = gestures_of(@plan.puzzle.solution, @plan.puzzle.hand)
+  var known = 0
+  while known < way.size and @plan.gestures().get(known) == way[known] { known += 1 }
+  @hints_taken = min(max(@hints_taken, known) + 1, way.size)
   arrange(@plan.puzzle.solution[..@hints_taken])
 }
 

@@ -57,3 +57,10 @@ test "after a wrong turn, each hint gives one more gesture of a way across" {
   direct(tab, [])
   expect headline(tab) == "The bridge, just like the sketch!" and not tab.is_visible("Hint")
 }
+
+test "a hint doesn't take away a good beginning" {
+  tab = open_tab("/?village=12")
+  direct(tab, [4, 3, 5])
+  tab.click("Hint")
+  expect row(tab) == ["line", "line", "arch"]
+}
