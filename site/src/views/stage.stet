@@ -17,15 +17,15 @@ pub view Stage(sheet: Sheet) {
     pose_at(@trails, game.cue)
   }
 
-  if game.studied is some(leg) {
-    <Survey village={@village} leg={leg} sheet={sheet} part={1.0}/>
-  } else if game.cue.act is :look | :walk {
+  if game.cue.act is :look | :walk {
     <Survey
       village={@village}
       leg={game.legs[game.cue.leg]}
       sheet={sheet}
       part={game.cue.searched()}
     />
+  } else if game.studied is some(leg) {
+    <Survey village={@village} leg={leg} sheet={sheet} part={1.0}/>
   }
   if game.phase != :planning {
     <g class="wet-prints {game.phase.name}">

@@ -1,5 +1,5 @@
 import test_tabs { BrowserTab, css, open_tab, wait }
-import ../playing { direct, mime }
+import ../playing { direct, distance_to, headline, mime }
 
 with test_tabs
 
@@ -35,4 +35,24 @@ test "the stroke in the air lands on its twin" {
     == "translate(20 -32) scale(0.8)"
   expect tab.attribute(css(".air .stroke"), "d")
     == tab.attribute(css("[data-thing=kettle] .stroke"), "d")
+}
+
+test "a pointer that's left on the diary doesn't hide the choice that's being made" {
+  tab = open_tab("/")
+  mime(tab, [2, 3])
+  tab.set_frame_rate(10)
+  tab.click("Send them off")
+  wait(5s)
+  tab.click(css(".diary button"))
+  wait(2800ms)
+  expect circle(tab) == ["330", "400", "255"]
+}
+
+test "a gesture that matches nothing in sight gets a shrug, and a reason" {
+  tab = open_tab("/?village=8")
+  direct(tab, [4])
+  expect headline(tab) == "They're no nearer to the cat."
+  expect distance_to(tab, 130, 434) == 0.0 and tab.count(css(".puzzled")) == 1
+  expect tab.has_text(css(".why"), "There was no peak in sight. Trees hid the ")
+  expect tab.count(css(".sight-line.hidden")) == tab.count(css(".sight-line"))
 }
