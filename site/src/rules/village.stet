@@ -7,6 +7,8 @@ pub data Village { start: Point, landmarks: List<Landmark> = [], groves: List<Gr
 
 // The traveler looks outward, so they don't see the thing that they're standing at.
 pub fn Village.can_see(self, from: Point, to: Point) -> Bool {
+  claim result == (from != to and every grove in @groves { not grove.hides(from, to) })
+
   from != to and not @groves.any(grove => grove.hides(from, to))
 }
 

@@ -4,9 +4,10 @@ import ../art/trail { footprints, stance, trail_of }
 import ../art/vector { Vector }
 import ../game
 import ../journey { Pose, pose_at, trodden }
+import ../rules/puzzle { Card }
 import ../rules/things { marks }
 import ./survey { Survey }
-import ./walker { AirStroke, Traveler, in_the_air }
+import ./walker { AirStroke, Traveler, air_scale, in_the_air }
 
 pub view Stage(sheet: Sheet) {
   live village = game.plan.puzzle.village
@@ -44,7 +45,7 @@ pub view Stage(sheet: Sheet) {
 // The gestures that are still to be followed go along with the traveler.
 view Air(sheet: Sheet, above: Vector) {
   live spent = if game.phase == :planning { 0 } else { game.cue.legs_done() }
-  live cards = game.plan.cards[@spent..].map(card => card)
+  live cards: List<Card> = game.plan.cards[@spent..]
 
   <g class="air">
     for i, card in @cards key card {
@@ -57,8 +58,6 @@ view Air(sheet: Sheet, above: Vector) {
     }
   </g>
 }
-
-const air_scale = 0.52
 
 // The stroke that's being followed flies over to its twin in the landmark, and covers it exactly.
 fn flight(sheet: Sheet, from: Vector, part: F64) -> (Vector, F64) {

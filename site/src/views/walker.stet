@@ -22,6 +22,7 @@ pub view Traveler(pose: Pose) {
   </g>
 }
 
+pub const air_scale = 0.52
 const air_spacing = 50.0
 
 // Where one of a row of strokes hangs, over a traveler whose feet are `at`.
@@ -32,7 +33,7 @@ pub fn in_the_air(sheet: Sheet, at: Vector, index: Int, count: Int) -> Vector {
 }
 
 // A mask follows the hand along the stroke, so that it seems to be painted.
-pub view AirStroke(stroke: Stroke, card: Int, at: Vector, scale: F64 = 0.52) {
+pub view AirStroke(stroke: Stroke, card: Int, at: Vector, scale: F64) {
   <g transform="translate({at.svg()}) scale({scale})">
     <mask id="hand-{card}" maskUnits="userSpaceOnUse" x="-60" y="-60" width="120" height="120">
       <path class="hand-path" d={strokes.spine(stroke)} pathLength="1"/>
