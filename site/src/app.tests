@@ -49,3 +49,11 @@ test "pressing things at random never breaks the page" {
     wait(3s)
   }
 }
+
+test "the sketch is the goal's own drawing, and a grove is drawn where it blocks the view" {
+  tab = open_tab("/")
+  sketched = tab.attribute(css(".sketch > path:first-child"), "d")
+  expect sketched is not none
+    and sketched == tab.attribute(css("[data-thing=bridge] > path:first-child"), "d")
+  expect tab.count(css(".grove[transform='translate(620.0 405.0)']")) == 1
+}

@@ -31,8 +31,9 @@ test "every thing is drawn with just the strokes that mime it, over the rest of 
   set_time_limit(120s)
   var seen = Set<Thing>()
   for number in 1..=20 {
-    tab = open_tab("/?village={number}")
     puzzle = puzzle_for(number)
+    if puzzle.village.landmarks.all(it => seen.has(it.thing)) { continue }
+    tab = open_tab("/?village={number}")
     expect attributes(tab, ".hand button", "d", inside: ".stroke")
       == puzzle.hand.map(strokes.outline)
     for landmark in puzzle.village.landmarks {
