@@ -63,8 +63,6 @@ proof fn dips_in_the_middle(a: Int, b: Int, c: Int, part: Int, whole: Int) {
   require a * part * part - 2 * b * part * whole + c * whole * whole < 0
   claim 0 < b < a and a * c < b * b
 
-  spec rest = whole - part
-  prove a * rest * rest - 2 * (a - b) * rest * whole + (a - 2 * b + c) * whole * whole < 0
   prove b > 0
   prove a - b > 0
   prove (a * part - b * whole) * (a * part - b * whole) + (a * c - b * b) * whole * whole < 0
