@@ -1,6 +1,6 @@
-import test_tabs { BrowserTab, css, open_tab }
+import test_tabs { BrowserTab, css, open_tab, wait }
 import ../art/strokes
-import ../playing { attributes, direct }
+import ../playing { attributes, direct, mime }
 import ../rules/seeding { puzzle_for }
 
 with test_tabs
@@ -18,11 +18,30 @@ test "a wrong turn leaves faint footprints, and colors what was visited" {
   expect tab.count(css(".road")) == 0 and tab.count(css(".inscription")) == 0
 }
 
+test "footprints and color appear during the walk" {
+  tab = open_tab("/")
+  mime(tab, [0, 1])
+  tab.set_frame_rate(10)
+  tab.click("Send them off")
+  wait(3s)
+  expect not is_cat_ginger(tab)
+  wait(4s)
+  expect is_cat_ginger(tab) and tab.is_visible("Hurry them along")
+
+  // The cat is 19 paces off in a straight line, and the trail bends a little.
+  prints = tab.attribute(css(".wet-prints path:first-child"), "d") else ""
+  expect 19 <= prints.bytes.count(letter => letter == 'M') <= 22
+}
+
 test "arriving finishes the painting, and names the way that was taken" {
   tab = open_tab("/?village=12")
   direct(tab, [3, 4, 0, 1, 2])
   expect tab.texts(css(".inscription text"))
     == ["To the stream", "by way of the heron, pine, parasol and snake", "12"]
+  painted = [109, 145, 181, 217, 253].filter_map(
+    x => tab.attribute(css(".inscription [transform^='translate({x} '] .stroke"), "data-stroke")
+  )
+  expect painted == ["line", "line", "arch", "ripple", "ripple"]
   expect tab.count(css(".road")) == 5 and tab.count(css(".traveler")) == 1
   expect tab.count(css(".landmark[opacity]")) == 7
 }
