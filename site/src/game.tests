@@ -1,4 +1,4 @@
-import test_tabs { css, open_tab, wait }
+import test_tabs { BrowserTab, css, open_tab, wait }
 import ./playing { attributes, direct, distance_to, headline, mime, row }
 
 with test_tabs
@@ -47,7 +47,7 @@ test "the row can't be changed during a walk, and a double click doesn't hurry i
 test "after a wrong turn, each hint gives one more gesture of a way across" {
   tab = open_tab("/?village=3")
   expect not tab.is_visible("Hint")
-  direct(tab, [3])
+  direct(tab, [0])
   tab.click("Hint")
   expect row(tab) == ["line"]
   tab.click("Hint")
@@ -63,4 +63,85 @@ test "a hint doesn't take away a good beginning" {
   direct(tab, [4, 3, 5])
   tab.click("Hint")
   expect row(tab) == ["line", "line", "arch"]
+}
+
+const shows_beginning = "A passing neighbor shows you how to begin. The rest is up to you."
+const shows_whole_way = "A passing neighbor shows you the whole way."
+
+fn hinted_row(tab: BrowserTab) -> List<Text> {
+  tab.click("Hint")
+  row(tab)
+}
+
+test "a hint finishes a row that's one gesture short of the other way across" {
+  tab = open_tab("/?village=16")
+  direct(tab, [5, 3, 0, 2])
+  expect headline(tab) == "A fine gong, but not the parasol."
+  expect hinted_row(tab) == ["curl", "peak", "line", "ring", "line"]
+  expect tab.is_visible(shows_whole_way)
+  direct(tab, [])
+  expect headline(tab) == "The parasol, just like the sketch!"
+}
+
+test "hints go on along the way that the player began" {
+  tab = open_tab("/?village=3")
+  direct(tab, [3])
+  expect hinted_row(tab) == ["ring", "arch"] and tab.is_visible(shows_beginning)
+  expect hinted_row(tab) == ["ring", "arch", "arch"] and tab.is_visible(shows_whole_way)
+}
+
+test "a hint replaces a row that no way begins with" {
+  tab = open_tab("/?village=3")
+  direct(tab, [0])
+  expect hinted_row(tab) == ["line"] and tab.is_visible(shows_beginning)
+}
+
+test "a hint drops only the part of the row that went wrong" {
+  tab = open_tab("/?village=18")
+  direct(tab, [0, 3, 5])
+  expect hinted_row(tab) == ["arch", "ring", "line"]
+}
+
+test "on a tie, the first hint follows the village's own solution" {
+  tab = open_tab("/?village=18")
+  direct(tab, [0, 5])
+  expect hinted_row(tab) == ["arch", "line"]
+}
+
+test "on a tie, a later hint follows the last one's way, and goes further" {
+  tab = open_tab("/?village=17")
+  direct(tab, [0, 5])
+  expect hinted_row(tab) == ["ripple", "curl", "peak"]
+  for stroke in ["ripple", "curl", "peak"] { tab.click("Take back the {stroke}") }
+  expect row(tab) == [] and not tab.is_visible(shows_beginning)
+  expect hinted_row(tab) == ["ripple", "curl", "peak", "ripple"]
+}
+
+test "a hint leaves a whole way as it is" {
+  tab = open_tab("/?village=3")
+  direct(tab, [0])
+  tab.click("Start over")
+  mime(tab, [3, 0, 1])
+  expect hinted_row(tab) == ["ring", "arch", "arch"] and tab.is_visible(shows_whole_way)
+}
+
+test "a hint is the same hint with either of two like cards" {
+  tab = open_tab("/?village=3")
+  direct(tab, [2])
+  expect hinted_row(tab) == ["line", "arch"]
+  tab.click("Take back the arch")
+  expect not tab.is_visible(shows_beginning)
+  mime(tab, [1])
+  expect tab.is_visible(shows_beginning)
+  expect hinted_row(tab) == ["line", "arch", "arch"] and tab.is_visible(shows_whole_way)
+}
+
+test "a fresh sheet forgets the hints" {
+  tab = open_tab("/?village=3")
+  direct(tab, [3, 0])
+  expect hinted_row(tab) == ["ring", "arch", "arch"]
+  direct(tab, [])
+  tab.click("Paint it again")
+  direct(tab, [0])
+  expect hinted_row(tab) == ["line"]
 }
