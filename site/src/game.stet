@@ -26,12 +26,9 @@ var pace = 1.0
 // The turn that the player is looking into.
 pub var studied: Leg? = none
 
-var hints_taken = 0
-
 pub live legs_done: List<Leg> = @legs[..@cue.legs_done()]
 pub live can_arrange = @phase is :planning | :lost
 pub live can_hint = @can_arrange and not @walks.is_empty()
-pub live shows_hint = @hints_taken > 0 and @plan.cards == @plan.puzzle.solution[..@hints_taken]
 
 fn requested_village() -> VillageNumber? {
   text = try router.query("village")
@@ -65,7 +62,6 @@ fn open(village: VillageNumber) {
 pub fn take_fresh_sheet() {
   @plan = Plan(puzzle_for(@number))
   @walks = []
-  @hints_taken = 0
   @legs = []
   @cue = Cue {}
   call_back()
@@ -87,14 +83,10 @@ pub fn add(card: Card) { arrange(@plan.cards + [card]) }
 
 pub fn take_back(card: Card) { arrange(@plan.cards.filter(it => it != card)) }
 
-// Each hint lays out one more gesture of a row that works, and keeps any that were right already.
 pub fn hint() {
   if not @can_hint { return }
-  way = gestures_of(@plan.puzzle.solution, @plan.puzzle.hand)
-  var known = 0
-  while known < way.size and @plan.gestures().get(known) == way[known] { known += 1 }
-  @hints_taken = min(max(@hints_taken, known) + 1, way.size)
-  arrange(@plan.puzzle.solution[..@hints_taken])
+  @plan.take_hint()
+  call_back()
 }
 
 // This is what the main button does.

@@ -1,17 +1,26 @@
-// The row of gestures that the player is arranging.
+// The row of gestures that the player is arranging, and the hints that help with it.
 import ./puzzle { Card, Puzzle, gestures_of, is_legal_row }
 import ./things { Stroke }
 
-pub type Plan { pub readonly puzzle: Puzzle, pub readonly cards: List<Card> = [] }
+pub type Plan {
+  pub readonly puzzle: Puzzle,
+  pub readonly cards: List<Card> = [],
+
+  // The way that the last hint followed, and how many of its cards that hint laid out.
+  hinted_way: List<Card>,
+  hint_size: Int = 0,
+}
   claim is_legal_row(@cards, @puzzle.hand.size, @puzzle.room)
+  claim @puzzle.is_way(@hinted_way) and 0 <= @hint_size <= @hinted_way.size
 
-pub fn Plan.new(take puzzle: Puzzle) -> Plan { Plan { puzzle } }
+pub fn Plan.new(take puzzle: Puzzle) -> Plan { Plan { hinted_way: puzzle.solution, puzzle } }
 
-// Every change to the row comes through here. Returns false if the new row isn't allowed.
+// The player's changes all come through here. Returns false if the new row isn't allowed.
 pub fn Plan.arrange(edit self, cards: [Card]) -> Bool {
   claim result == is_legal_row(cards, @puzzle.hand.size, @puzzle.room)
   claim if result { @cards == cards } else { @cards == old @cards }
   claim identical(@puzzle, old @puzzle)
+  claim @hinted_way == old @hinted_way and @hint_size == old @hint_size
 
   // The player is never refused the row that crosses the village.
   claim if cards == @puzzle.solution { result and @arrives() }
@@ -26,3 +35,36 @@ pub fn Plan.is_full(self) -> Bool { @cards.size == @puzzle.room }
 pub fn Plan.gestures(self) -> List<Stroke> { gestures_of(@cards, @puzzle.hand) }
 
 pub fn Plan.arrives(self) -> Bool { @puzzle.village.destination(@gestures()) == @puzzle.goal.at }
+
+// Each hint lays out one more gesture of a row that works, and keeps any that were right already.
+pub fn Plan.take_hint(edit self) {
+  // A hint never takes away a beginning from which the traveler could still arrive.
+  claim every way: List<Card> {
+    every beginning: List<Card> {
+      if (old @cards).starts_with(beginning)
+          and way.starts_with(beginning)
+          and @puzzle.is_way(way) {
+        @cards.starts_with(beginning)
+      }
+    }
+  }
+
+  // What it lays out is the beginning of a way, or all of one.
+  claim @puzzle.is_way(@hinted_way) and @hinted_way.starts_with(@cards) and @shows_hint()
+
+  // It goes one gesture past what it kept or the last hint showed, unless the way ends there.
+  claim @cards.size
+    == min(max((old @cards).common_prefix(@hinted_way).size, old @hint_size) + 1, @hinted_way.size)
+
+  // A row that's already a whole way stays as it is, even if a longer way begins with it.
+  claim if old @arrives() { @cards == old @cards }
+  claim identical(@puzzle, old @puzzle)
+
+  way = gestures_of(@puzzle.solution, @puzzle.hand)
+  known = @gestures().common_prefix(way).size
+  @hint_size = min(max(@hint_size, known) + 1, way.size)
+  @cards = @puzzle.solution[..@hint_size]
+  @hinted_way = @puzzle.solution
+}
+
+pub fn Plan.shows_hint(self) -> Bool { @hint_size > 0 and @cards == @hinted_way[..@hint_size] }

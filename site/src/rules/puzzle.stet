@@ -49,3 +49,9 @@ pub fn Puzzle.checked(
   if village.destination(gestures_of(solution, hand)) != goal.at { return none }
   Puzzle { village, goal, hand, room: solution.size, solution }
 }
+
+// A way is any row from the hand that fits and arrives. The solution needn't be the only one.
+pub fn Puzzle.is_way(self, cards: [Card]) -> Bool {
+  is_legal_row(cards, @hand.size, @room)
+    and @village.destination(gestures_of(cards, @hand)) == @goal.at
+}

@@ -35,9 +35,9 @@ fn headline() -> Text {
 
 fn detail() -> Str {
   match game.phase {
-    :planning if game.shows_hint and game.plan.is_full() =>
+    :planning if game.plan.shows_hint() and game.plan.is_full() =>
       "A passing neighbor shows you the whole way."
-    :planning if game.shows_hint =>
+    :planning if game.plan.shows_hint() =>
       "A passing neighbor shows you how to begin. The rest is up to you."
     :planning | :walking =>
       "Each gesture sends them to the nearest thing in sight with that black stroke."
