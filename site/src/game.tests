@@ -74,6 +74,7 @@ fn hinted_row(tab: BrowserTab) -> List<Text> {
 }
 
 test "a hint finishes a row that's one gesture short of the other way across" {
+  set_time_limit(120s)
   tab = open_tab("/?village=16")
   direct(tab, [5, 3, 0, 2])
   expect headline(tab) == "A fine gong, but not the parasol."

@@ -36,7 +36,8 @@ pub fn Plan.gestures(self) -> List<Stroke> { gestures_of(@cards, @puzzle.hand) }
 
 pub fn Plan.arrives(self) -> Bool { @puzzle.village.destination(@gestures()) == @puzzle.goal.at }
 
-// Each hint lays out one more gesture of a row that works, and keeps any that were right already.
+// Lays out more of the way that shares the longest beginning with the row. A tie goes to the way
+// that the last hint followed, with whichever of two like cards the player has used.
 pub fn Plan.take_hint(edit self) {
   // A hint never takes away a beginning from which the traveler could still arrive.
   claim every way: List<Card> {
@@ -60,11 +61,17 @@ pub fn Plan.take_hint(edit self) {
   claim if old @arrives() { @cards == old @cards }
   claim identical(@puzzle, old @puzzle)
 
-  way = gestures_of(@puzzle.solution, @puzzle.hand)
-  known = @gestures().common_prefix(way).size
-  @hint_size = min(max(@hint_size, known) + 1, way.size)
-  @cards = @puzzle.solution[..@hint_size]
-  @hinted_way = @puzzle.solution
+  followed = gestures_of(@hinted_way, @puzzle.hand)
+  ways = if @arrives() { [@cards] } else { @puzzle.ways_from([]) }
+  way = ways.max_by(
+    it => (@cards.common_prefix(it).size, gestures_of(it, @puzzle.hand) == followed)
+  ) else panic("the village has no way across")
+  @hint_size = min(max(@cards.common_prefix(way).size, @hint_size) + 1, way.size)
+  @cards = way[..@hint_size]
+  @hinted_way = way
 }
 
-pub fn Plan.shows_hint(self) -> Bool { @hint_size > 0 and @cards == @hinted_way[..@hint_size] }
+// Whether the row has just the gestures that the last hint laid out.
+pub fn Plan.shows_hint(self) -> Bool {
+  @hint_size > 0 and @gestures() == gestures_of(@hinted_way[..@hint_size], @puzzle.hand)
+}

@@ -55,3 +55,26 @@ pub fn Puzzle.is_way(self, cards: [Card]) -> Bool {
   is_legal_row(cards, @hand.size, @room)
     and @village.destination(gestures_of(cards, @hand)) == @goal.at
 }
+
+// Every way that begins with these cards.
+pub fn Puzzle.ways_from(self, beginning: [Card]) -> List<List<Card>> {
+  claim every way in result { @is_way(way) }
+  claim every way: List<Card> {
+    if @is_way(way) and way.starts_with(beginning) { result.has(way) }
+  }
+
+  var ways = List<List<Card>>()
+  if not is_legal_row(beginning, @hand.size, @room) { return ways }
+  if @is_way(beginning) { ways.push(beginning) }
+  for card in 0..@hand.size {
+    invariant every way: List<Card> {
+      if @is_way(way) and way.starts_with(beginning) {
+        ways.has(way) or (way.size > beginning.size and way[beginning.size] >= card)
+      }
+    }
+
+    ways.append(@ways_from(beginning + [card]))
+  }
+
+  ways
+}
