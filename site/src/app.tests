@@ -1,5 +1,5 @@
-import test_tabs { css, open_tab, wait }
-import ./playing { distance_to, headline, mime }
+import test_tabs { BrowserTab, css, open_tab, wait }
+import ./playing { direct, distance_to, headline, mime }
 
 with test_tabs
 
@@ -25,6 +25,38 @@ test "a phone gets a tall sheet, with the longest row and its button on the scre
   expect not tab.overflows_horizontally(css("html"))
   button = tab.bounding_box("Send them off")
   expect button.y + button.height <= 800.0
+}
+
+// All that's needed to play is inside the window, with the page at its top, and nothing overlaps.
+fn expect_to_fit(tab: BrowserTab, width: Int, height: Int) {
+  parts = [
+    "h1", "nav > *", ".sketch", ".headline", ".detail", ".scene", ".hand .tile", ".slots li",
+    ".actions button",
+  ]
+  expect parts.all(part => tab.is_visible(css(part)))
+  boxes = parts.flat_map(part => tab.bounding_boxes(css(part)))
+  for i, box in boxes {
+    expect box.x >= 0.0 and box.x + box.width <= F64(width)
+    expect box.y >= 0.0 and box.y + box.height <= F64(height)
+    expect boxes[..i].filter(other => other.overlaps(box)) == []
+  }
+
+  for story in tab.bounding_boxes(css(".advice, .diary")) {
+    expect boxes.filter(box => box.overlaps(story)) == []
+  }
+
+  expect not tab.overflows_horizontally(css("html"))
+}
+
+test "a phone held sideways shows the village and the controls together" {
+  set_time_limit(120s)
+  tab = open_tab("/?village=500")
+  tab.resize(844, 390)
+  mime(tab, [4, 0, 2, 5, 1])
+  expect_to_fit(tab, 844, 390)
+  direct(tab, [])
+  expect tab.texts(css(".actions button")) == ["Start over", "Hint"]
+  expect_to_fit(tab, 844, 390)
 }
 
 test "turning the sheet in the middle of a walk doesn't change where it ends" {
