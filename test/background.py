@@ -15,9 +15,15 @@ import threading
 import zlib
 
 DESK = "eee9dd"
-WINDOWS = [(844, 390, "light")]
+WINDOWS = [
+    (width, height, scheme)
+    for width in (390, 844, 1280)
+    for height in (240, 390, 560, 800)
+    for scheme in ("light", "dark")
+]
 
 # A frame stays hidden until its game is drawn, so a page that doesn't load can't pass.
+# Shadows are turned off, since the sketch's reaches the edge of a phone.
 FRAMES = "<!doctype html><body style='margin: 0'>" + "".join(
     f"<iframe src='/?village=500' width={width} height={height}"
     f" style='display: block; border: 0; opacity: 0; color-scheme: {scheme}'></iframe>"
@@ -26,6 +32,7 @@ FRAMES = "<!doctype html><body style='margin: 0'>" + "".join(
 setInterval(() => {
   for (const frame of document.querySelectorAll("iframe")) {
     if (!frame.contentDocument.querySelector(".game")) continue
+    frame.contentDocument.body.style.setProperty("--lift", "none")
     frame.contentWindow.scrollTo(0, 99999)
     frame.style.opacity = 1
   }

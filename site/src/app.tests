@@ -57,6 +57,41 @@ test "a phone held sideways shows the village and the controls together" {
   direct(tab, [])
   expect tab.texts(css(".actions button")) == ["Start over", "Hint"]
   expect_to_fit(tab, 844, 390)
+
+  // The story's last line needs a scroll, and the village stays in view to show what they saw.
+  tab.click(css(".diary li:last-child button"))
+  expect tab.bounding_box(css("h1")).y < 0.0
+  village = tab.bounding_box(css(".scene"))
+  expect village.y >= 0.0 and village.y + village.height <= 390.0
+}
+
+// Sideways phones, with and without the browser's bars, and then other windows.
+const windows = [
+  (568, 320), (640, 360), (667, 375), (740, 360), (844, 330), (844, 390), (932, 430),
+  (700, 500), (700, 501), (1280, 500), (1280, 501), (1024, 768), (1280, 800), (390, 800),
+  (768, 1024),
+]
+
+fn expect_to_fit_every_window(tab: BrowserTab) {
+  for (width, height) in windows {
+    tab.resize(width, height)
+    expect_to_fit(tab, width, height)
+  }
+}
+
+test "the village and the controls are in view together, in each window and at each stage" {
+  set_time_limit(240s)
+
+  // The waterwheel has the longest name.
+  tab = open_tab("/?village=500")
+  mime(tab, [4, 0, 2, 5, 1])
+  expect_to_fit_every_window(tab)
+  direct(tab, [])
+  expect_to_fit_every_window(tab)
+  for _ in 0..4 { tab.click("Hint") }
+  direct(tab, [])
+  expect headline(tab) == "The waterwheel, just like the sketch!"
+  expect_to_fit_every_window(tab)
 }
 
 test "turning the sheet in the middle of a walk doesn't change where it ends" {
