@@ -16,7 +16,8 @@
   --font-heading: var(--font-sans);
 }
 
-body { background: var(--desk) }
+/* The root's color fills the page past the body's end too. */
+html, body { background: var(--desk) }
 
 .game {
   display: grid;
@@ -73,4 +74,22 @@ dialog h2 { margin: 0; font-size: 1.5rem; font-style: italic; font-weight: 400 }
   }
 
   .easel { position: static; height: clamp(28rem, 100svh - 21.5rem, 152vw) }
+}
+
+/* A phone held sideways has a phone's controls beside the village, and the story below them. */
+@media (max-height: 500px) and (min-width: 540px) {
+  .game {
+    grid-template:
+      "header easel" auto
+      "request easel" auto
+      "tray easel" auto
+      "diary easel" 1fr
+      / 20.5rem minmax(0, 1fr);
+    gap: 0.4rem 0.75rem;
+    max-width: calc(120dvh + 23rem);
+    height: auto;
+    padding: 0.5rem 0.75rem;
+  }
+
+  .easel { position: sticky; top: 0.5rem; height: calc(100dvh - 1rem) }
 }

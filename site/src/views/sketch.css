@@ -12,7 +12,7 @@ p { margin: 0; line-height: 1.25 }
 .headline { margin-bottom: 0.3rem; font-size: 1.25rem; text-wrap: balance }
 .detail { color: var(--faded-ink); font-size: 0.95rem }
 
-@media (orientation: portrait), (max-width: 640px) {
+@media (orientation: portrait), (max-width: 640px), (max-height: 500px) {
   .request { gap: 0.8rem; min-height: 4.6rem }
   .sketch { width: 4.5rem }
   .headline { margin: 0; font-size: 1.05rem }

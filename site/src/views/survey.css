@@ -20,6 +20,6 @@ text {
 
 @keyframes appear { from { opacity: 0 } }
 
-@media (max-width: 600px) {
+@media (max-width: 600px), (max-height: 500px) {
   text { font-size: 30px }
 }
