@@ -30,8 +30,10 @@ pub fn matches_in_sight(
 ) -> List<Landmark> {
   village.landmarks
     .filter(it => it.at != from and marks(it.thing).any(mark => mark.stroke == stroke))
-    .filter(it => village.groves.all(
-      grove => closest_approach(from, it.at, grove.center) >= F64(grove.radius + growth)
-    ))
+    .filter(
+      it => village.groves.all(
+        grove => closest_approach(from, it.at, grove.center) >= F64(grove.radius + growth)
+      )
+    )
     .sorted_by(it => (apart(from, it.at) * 1000.0).to_int_clamped())
 }
