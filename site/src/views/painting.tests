@@ -46,7 +46,7 @@ test "arriving finishes the painting, and names the way that was taken" {
   expect tab.count(css(".landmark[opacity]")) == 7
 }
 
-test "every thing is drawn with just the strokes that mime it, over the rest of its drawing" {
+test "every thing has just the strokes that mime it, in ink, over the rest of its drawing" {
   set_time_limit(120s)
   var seen = Set<Thing>()
   for number in 1..=20 {
@@ -64,6 +64,7 @@ test "every thing is drawn with just the strokes that mime it, over the rest of 
       for stroke in mimes {
         expect tab.attribute(css("{drawing} [data-stroke={stroke.name}]"), "d")
           == strokes.outline(stroke)
+        expect tab.attribute(css("{drawing} [data-stroke={stroke.name}]"), "fill") == "#1b1a1f"
       }
     }
 
