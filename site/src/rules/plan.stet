@@ -13,7 +13,13 @@ pub type Plan {
   claim is_legal_row(@cards, @puzzle.hand.size, @puzzle.room)
   claim @puzzle.is_way(@hinted_way) and 0 <= @hint_size <= @hinted_way.size
 
-pub fn Plan.new(take puzzle: Puzzle) -> Plan { Plan { hinted_way: puzzle.solution, puzzle } }
+pub fn Plan.new(take puzzle: Puzzle) -> Plan {
+  // Before any hint, a tie goes to the way that the village was seeded with.
+  claim result.hinted_way == puzzle.solution and result.hint_size == 0
+  claim result.puzzle == puzzle and result.cards.is_empty()
+
+  Plan { hinted_way: puzzle.solution, puzzle }
+}
 
 // The player's changes all come through here. Returns false if the new row isn't allowed.
 pub fn Plan.arrange(edit self, cards: [Card]) -> Bool {
@@ -56,6 +62,12 @@ pub fn Plan.take_hint(edit self) {
   // It goes one gesture past what it kept or the last hint showed, unless the way ends there.
   claim @cards.size
     == min(max((old @cards).common_prefix(@hinted_way).size, old @hint_size) + 1, @hinted_way.size)
+
+  // It keeps to the gestures of the last hint's way, unless another shares more with the row.
+  claim gestures_of(@hinted_way, @puzzle.hand) == gestures_of(old @hinted_way, @puzzle.hand)
+    or (old @cards).common_prefix(@hinted_way).size
+      > (old @cards).common_prefix(old @hinted_way).size
+    or old @arrives()
 
   // A row that's already a whole way stays as it is, even if a longer way begins with it.
   claim if old @arrives() { @cards == old @cards }

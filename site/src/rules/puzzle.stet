@@ -19,17 +19,30 @@ pub type Puzzle {
 
 // A row has room for only so many cards, which come from the hand and are each used once.
 pub fn is_legal_row(cards: [Card], hand_size: Int, room: Int) -> Bool {
+  spec are_from_hand = every card in cards { 0 <= card < hand_size }
+  spec are_different = every later in 0..cards.size {
+    every earlier in 0..later { cards[earlier] != cards[later] }
+  }
+
+  claim result == (cards.size <= room and are_from_hand and are_different)
+
   cards.size <= room
     and cards.all(card => 0 <= card < hand_size and cards.count(it => it == card) == 1)
 }
 
 pub fn gestures_of(cards: [Card], hand: [Stroke]) -> List<Stroke> {
   require cards.all(card => 0 <= card < hand.size)
+  claim result.size == cards.size and every i, card in cards { result[i] == hand[card] }
 
   cards.map(card => hand[card])
 }
 
 pub fn unused_card(hand: [Stroke], used: [Card], stroke: Stroke) -> Card? {
+  claim if result is some(card) { hand.get(card) == stroke and not used.has(card) }
+  claim if result is none {
+    every card, it in hand { it != stroke or used.has(card) }
+  }
+
   for card, it in hand {
     if it == stroke and not used.has(card) { return card }
   }
@@ -44,6 +57,19 @@ pub fn Puzzle.checked(
   hand: [Stroke],
   solution: [Card],
 ) -> Puzzle? {
+  claim (result is not none)
+    == (is_legal_row(solution, hand.size, solution.size)
+      and village.landmarks.has(goal)
+      and goal.at != village.start
+      and village.destination(gestures_of(solution, hand)) == goal.at)
+  claim if result is some(puzzle) {
+    puzzle.village == village
+      and puzzle.goal == goal
+      and puzzle.hand == hand
+      and puzzle.solution == solution
+      and puzzle.room == solution.size
+  }
+
   if not is_legal_row(solution, hand.size, solution.size) { return none }
   if not village.landmarks.has(goal) or goal.at == village.start { return none }
   if village.destination(gestures_of(solution, hand)) != goal.at { return none }

@@ -9,6 +9,30 @@ pub data Candidate { landmark: Landmark, verdict: Verdict, paces: Int }
 
 // Everything that a gesture could have meant, with the nearest first.
 pub fn candidates(village: Village, leg: Leg) -> List<Candidate> {
+  // The account has every match, and nothing else.
+  claim every landmark in village.landmarks {
+    if landmark.thing.has_shape(leg.stroke) and landmark.at != leg.from {
+      result.any(it => it.landmark == landmark)
+    }
+  }
+
+  claim every it in result {
+    village.landmarks.has(it.landmark)
+      and it.landmark.thing.has_shape(leg.stroke)
+      and it.landmark.at != leg.from
+  }
+
+  // Just the pick is called picked, and just what's out of sight is called hidden.
+  claim every it in result {
+    (it.verdict == :picked) == (leg.found == it.landmark)
+      and (it.verdict == :hidden) == (not village.can_see(leg.from, it.landmark.at))
+  }
+
+  claim every i in 1..result.size {
+    squared_distance(leg.from, result[i - 1].landmark.at)
+      <= squared_distance(leg.from, result[i].landmark.at)
+  }
+
   village.landmarks
     .filter(it => it.thing.has_shape(leg.stroke) and it.at != leg.from)
     .sorted_by(it => squared_distance(leg.from, it.at))

@@ -56,6 +56,48 @@ pub proof fn nobody_sees_through_trees(
   }
 }
 
+pub proof fn trees_hide_only_what_is_behind_them(grove: Grove, from: Point, to: Point) {
+  claim if grove.hides(from, to) {
+    any whole: Int {
+      any part in 0..=whole { whole > 0 and is_among_trees(grove, from, to, part, whole) }
+    }
+  }
+
+  // The point is one of the line's ends, or else its closest to the grove's center.
+  spec length = squared_distance(from, to)
+  spec along =
+    (to.x - from.x) * (grove.center.x - from.x) + (to.y - from.y) * (grove.center.y - from.y)
+  if squared_distance(from, grove.center) < grove.radius * grove.radius {
+    prove is_among_trees(grove, from, to, 0, 1)
+  } else if squared_distance(to, grove.center) < grove.radius * grove.radius {
+    prove is_among_trees(grove, from, to, 1, 1)
+  } else if grove.hides(from, to) {
+    closest_point_is_inside(
+      to.x - from.x,
+      to.y - from.y,
+      grove.center.x - from.x,
+      grove.center.y - from.y,
+      grove.radius * grove.radius,
+    )
+    prove is_among_trees(grove, from, to, along, length)
+  }
+}
+
+// A line's closest point to a grove is just as far from it as the grove is to the side of the line.
+proof fn closest_point_is_inside(line_x: Int, line_y: Int, grove_x: Int, grove_y: Int, reach: Int) {
+  spec length = line_x * line_x + line_y * line_y
+  spec along = line_x * grove_x + line_y * grove_y
+  spec aside = line_x * grove_y - line_y * grove_x
+  spec x = line_x * along - grove_x * length
+  spec y = line_y * along - grove_y * length
+
+  require length > 0 and aside * aside < reach * length
+
+  claim x * x + y * y < reach * length * length
+
+  prove x * x + y * y == aside * aside * length
+}
+
 // Along a line, the squared distance to a point is a parabola, a t² - 2 b t + c. If that's below
 // zero somewhere, but at neither end, then its lowest point is between the ends and below zero.
 proof fn dips_in_the_middle(a: Int, b: Int, c: Int, part: Int, whole: Int) {

@@ -46,6 +46,8 @@ pub fn Village.walk(self, gestures: [Stroke]) -> List<Leg> {
       and leg.found == @pick(leg.from, leg.stroke)
   }
 
+  claim every i, leg in result { leg.end() == place_after(self, gestures, i + 1) }
+
   var legs = List<Leg>()
   for stroke in gestures {
     from = legs.last()?.end() else @start
@@ -55,6 +57,15 @@ pub fn Village.walk(self, gestures: [Stroke]) -> List<Leg> {
   legs
 }
 
+// Where the first `count` gestures leave the traveler, with no mention of legs.
+spec fn place_after(village: Village, gestures: [Stroke], count: Int) -> Point {
+  if count <= 0 or count > gestures.size { return village.start }
+  from = place_after(village, gestures, count - 1)
+  if village.pick(from, gestures[count - 1]) is some(picked) { picked.at } else { from }
+}
+
 pub fn Village.destination(self, gestures: [Stroke]) -> Point {
+  claim result == place_after(self, gestures, gestures.size)
+
   @walk(gestures).last()?.end() else @start
 }
