@@ -95,6 +95,7 @@ proof fn closest_point_is_inside(line_x: Int, line_y: Int, grove_x: Int, grove_y
 
   claim x * x + y * y < reach * length * length
 
+  // Both sides are the squared distance from the line to the grove, times `length` twice.
   prove x * x + y * y == aside * aside * length
 }
 
