@@ -31,6 +31,35 @@ test "a village can be painted again, and keeps its old painting until the new o
   expect tab.stored(:local, "album") == `{"entries":[{"village":1,"walks":[[1,0]]}]}`
 }
 
+test "paintings that are finished in several tabs at once are all kept" {
+  set_time_limit(120s)
+  games: List<(Int, List<Card>)> = [(1, [0, 1]), (3, [3, 0, 1]), (1, [1, 0])]
+  tabs = games.map(((village, _)) => open_tab("/?village={village}"))
+  for i, tab in tabs {
+    tab.set_frame_rate(4)
+    mime(tab, games[i].1)
+  }
+
+  for tab in tabs { tab.click("Send them off") }
+  wait(40s)
+  expect open_tab("/?village=1").count(css(".road")) == 2
+  expect open_tab("/?village=3").count(css(".road")) == 3
+  tabs[0].click("Album")
+  expect tabs[0].texts(css(".picture > span")) == ["1. To the bridge", "3. To the bridge"]
+}
+
+test "an old painting from far along the road still opens, and a new one leaves it as it was" {
+  old_entry = `{"village":500,"walks":[[4,0,2,5,1],[4,5,2,3,1]]}`
+  tab = open_tab("/")
+  tab.store(:local, "album", `{"entries":[` + old_entry + "]}")
+  direct(tab, [0, 1])
+  expect tab.stored(:local, "album")
+    == `{"entries":[` + old_entry + `,{"village":1,"walks":[[0,1]]}]}`
+  tab.visit("/?village=500")
+  expect headline(tab) == "The waterwheel, just like the sketch!"
+  expect tab.count(css(".old-walk")) == 2 and tab.count(css(".road")) == 5
+}
+
 test "leaving in the middle of a walk ends it" {
   tab = open_tab("/")
   mime(tab, [0, 1])

@@ -30,6 +30,14 @@ pub live legs_done: List<Leg> = @legs[..@cue.legs_done()]
 pub live can_arrange = @phase is :planning | :lost
 pub live can_hint = @can_arrange and not @walks.is_empty()
 
+// The walk that's shown is the rules' own, for the row that's laid out.
+tested claim @phase == :planning or @legs == @plan.puzzle.village.walk(@plan.gestures())
+
+// A traveler is never thanked in the wrong place, or left lost in the right one.
+tested claim if @phase is :lost | :arrived {
+  (@phase == :arrived) == (@legs.last()?.end() == @plan.puzzle.goal.at)
+}
+
 fn requested_village() -> VillageNumber? {
   text = try router.query("village")
   VillageNumber.of(try text.to_int())
