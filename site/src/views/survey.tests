@@ -1,5 +1,5 @@
 import test_tabs { BrowserTab, css, open_tab, wait }
-import ../playing { direct, distance_to, headline, mime }
+import ../playing { attributes, direct, distance_to, headline, mime }
 
 with test_tabs
 
@@ -20,6 +20,21 @@ test "a lost traveler's last choice is drawn, and the diary shows any other" {
 
   tab.click("Start over")
   expect tab.count(css(".survey")) == 0
+}
+
+test "a choice's diagram shades what each grove hides, and points at each match" {
+  tab = open_tab("/")
+  direct(tab, [3, 0])
+
+  // These arcs join the points where lines from the pine, at (540, 255), graze each grove.
+  shadows = attributes(tab, ".shadows path", "d")
+  expect shadows.size == 2
+  expect shadows[0].contains("L 143.5 330.7 A 72 72 0 1 1 141.8 189.0 L")
+  expect shadows[1].contains("L 660.3 357.9 A 62 62 0 1 1 558.4 412.2 L")
+
+  // Each line stops 42 short of the pine, and of the cat at (390, 690) or the bridge at (700, 565).
+  expect tab.attribute(css(".sight-line.picked path"), "d") == "M 526.3 294.7 L 403.7 650.3"
+  expect tab.attribute(css(".sight-line.hidden path"), "d") == "M 559.3 292.3 L 680.7 527.7"
 }
 
 test "the stroke in the air lands on its twin" {
