@@ -40,7 +40,11 @@ pub fn Plan.is_full(self) -> Bool { @cards.size == @puzzle.room }
 
 pub fn Plan.gestures(self) -> List<Stroke> { gestures_of(@cards, @puzzle.hand) }
 
-pub fn Plan.arrives(self) -> Bool { @puzzle.village.destination(@gestures()) == @puzzle.goal.at }
+pub fn Plan.arrives(self) -> Bool {
+  claim result == @puzzle.is_way(@cards)
+
+  @puzzle.village.destination(@gestures()) == @puzzle.goal.at
+}
 
 // Lays out more of the way that shares the longest beginning with the row. A tie goes to the way
 // that the last hint followed, with whichever of two like cards the player has used.
