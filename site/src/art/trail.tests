@@ -19,6 +19,13 @@ test "a trail joins its two places with no jump, stays on the sheet, and keeps o
   }
 }
 
+test "a trail goes round a grove whose middle its best curve crosses" {
+  village = puzzle_for(202).village
+  for at in trail_of(village.walk([:ripple, :line, :arch])[2], village, :wide) {
+    expect village.groves.all(it => (Sheet.wide.place(it.center) - at).length() > F64(it.radius))
+  }
+}
+
 test "footprints fall on each side in turn" {
   prints = footprints(List.filled_by(6, i => Vector(5.0 * F64(i), 0)))
   expect prints
