@@ -1,19 +1,57 @@
-import ../rules/seeding { puzzle_for }
-import ../rules/things { Stroke }
+import ../journey { Cue, Pose, pose_at }
+import ../rules/model { viewpoints }
+import ../rules/seeding { last_village, puzzle_for }
+import ../rules/things { Stroke, marks }
+import ./strokes
 
-test "a trail joins its two places with no jump, stays on the sheet, and keeps out of the groves" {
-  set_time_limit(120s)
-  (village, sheet) = (puzzle_for(each(1..=16)).village, each(Sheet.wide, Sheet.tall))
-  for from in village.landmarks.map(it => it.at) + [village.start] {
+const spines = Stroke.all.map(stroke => brush.lines_of(strokes.spine(stroke))[0])
+
+// Whether a point is behind the traveler's hat, robe or pack, each taken as a box.
+fn is_behind(pose: Pose, point: Vector) -> Bool {
+  x = (point.x - pose.at.x) * (if pose.faces_left { -1.0 } else { 1.0 })
+  y = point.y - pose.at.y
+  (-24.0 < x < 26.0 and -73.0 < y < -54.0)
+    or (-15.0 < x < 13.0 and -60.0 < y < -7.0)
+    or (-25.0 < x < -5.0 and -49.0 < y < -27.0)
+}
+
+fn expect_a_clear_path(trail: Trail, village: Village, sheet: Sheet) {
+  for i in 1..trail.size {
+    at = trail[i]
+    expect (at - trail[i - 1]).length() < 5.01
+    expect 0.0 < at.x < sheet.size().x and 0.0 < at.y < sheet.size().y
+    expect village.groves.all(it => (sheet.place(it.center) - at).length() > F64(it.radius))
+  }
+}
+
+// The traveler is near what they found and faces it, and two thirds of every stroke still show.
+fn expect_a_polite_stop(pose: Pose, found: Vector, village: Village, sheet: Sheet) {
+  expect (found + Vector(0, 48) - pose.at).length() < 90.0
+  expect pose.faces_left == (found.x < pose.at.x)
+  for landmark in village.landmarks {
+    for mark in marks(landmark.thing) {
+      middle = sheet.place(landmark.at) + Vector(F64(mark.x), F64(mark.y))
+      spine = spines[Int(mark.stroke)]
+      hidden = spine.count(it => is_behind(pose, middle + it * (F64(mark.percent) / 100.0)))
+      expect hidden * 3 <= spine.size
+    }
+  }
+}
+
+test "every trail in every village joins its two places by a clear path, with a polite stop" {
+  set_time_limit(900s)
+  village = puzzle_for(each(1..=last_village)).village
+  for from in viewpoints(village) {
     for stroke in Stroke.all {
       leg = Leg { from, stroke, found: village.pick(from, stroke) }
-      trail = trail_of(leg, village, sheet)
-      expect trail.first() == stance(sheet, from) and trail.last() == stance(sheet, leg.end())
-      for i in 1..trail.size {
-        at = trail[i]
-        expect (at - trail[i - 1]).length() < 5.01
-        expect 0.0 < at.x < sheet.size().x and 0.0 < at.y < sheet.size().y
-        expect village.groves.all(it => (sheet.place(it.center) - at).length() > F64(it.radius))
+      for sheet in Sheet.all {
+        trail = trail_of(leg, village, sheet)
+        expect trail.first() == stance(sheet, from) and trail.last() == stance(sheet, leg.end())
+        expect_a_clear_path(trail, village, sheet)
+        if leg.found is some(found) {
+          pose = pose_at([trail], Cue.at_end([leg]))
+          expect_a_polite_stop(pose, sheet.place(found.at), village, sheet)
+        }
       }
     }
   }
