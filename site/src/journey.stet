@@ -1,6 +1,6 @@
 // How a walk is acted out. The rules have already decided where it goes.
 import math { pi }
-import ./art/trail { Trail }
+import ./art/trail { Trail, polite_stop }
 import ./art/vector { Vector }
 import ./rules/sight { distance }
 import ./rules/village { Leg }
@@ -14,9 +14,6 @@ pub data Cue { leg: Int = 0, act: Act = :bow, part: F64 = 0.0 }
 pub data Beat { leg: Int, act: Act, seconds: F64 }
 
 const walking_speed = 190.0
-
-// This is counted in a trail's points.
-const polite_distance = 17
 
 pub fn beats(legs: [Leg]) -> List<Beat> {
   var script: List<Beat> = [Beat { leg: 0, act: :bow, seconds: 1.0 }]
@@ -59,7 +56,7 @@ fn Cue.through_look(self, from: F64, to: F64) -> F64 {
 pub fn trodden(trails: [Trail], cue: Cue) -> List<Trail> {
   current = trails[cue.leg]
   last = current.size - 1
-  pause = max(last - polite_distance, 0)
+  pause = polite_stop(current)
   reached = match cue.act {
     :bow | :look | :shrug => 0
     :walk => share(pause, cue.part)
@@ -78,7 +75,8 @@ pub data Pose { at: Vector, faces_left: Bool = false, stride: F64 = 0.0, bow: F6
 pub fn pose_at(trails: [Trail], cue: Cue) -> Pose {
   current = trails[cue.leg]
   reached = trodden(trails, cue)[cue.leg].size - 1
-  ahead = current[min(reached + 10, current.size - 1)]
+  last = current.size - 1
+  ahead = current[if cue.act == :regard { last } else { min(reached + 10, last) }]
   is_glancing_back = cue.act is :look | :shrug and 0.2 < cue.part < 0.55
   Pose {
     at: current[reached],

@@ -1,6 +1,7 @@
 // The one drawing of each stroke. A card, the air and a landmark all show this same outline.
-import ../rules/things { Stroke }
+import ../rules/things { Mark, Stroke }
 import ./brush
+import ./vector { Vector }
 
 const width = 8.6
 
@@ -14,6 +15,14 @@ pub table spine(stroke: Stroke) -> Str {
   :curl   => "M -22 38 C -38 8 -30 -30 2 -30 C 32 -30 38 12 10 17 C -10 20 -16 -8 1 -10 Q 12 -10 9 2"
 }
 
-pub fn outline(stroke: Stroke) -> Text { brush.dry(brush.lines_of(spine(stroke))[0], width) }
+const spine_points = Stroke.all.map(stroke => brush.lines_of(spine(stroke))[0])
+
+pub fn outline(stroke: Stroke) -> Text { brush.dry(spine_points[Int(stroke)], width) }
+
+// Points along a stroke, measured from the middle of the thing that it's in.
+pub fn points_of(mark: Mark) -> List<Vector> {
+  middle = Vector(F64(mark.x), F64(mark.y))
+  spine_points[Int(mark.stroke)].map(at => middle + at * (F64(mark.percent) / 100.0))
+}
 
 expect Set.of(Stroke.all.map(outline)).size == Stroke.all.size

@@ -1,8 +1,11 @@
 // The paths that the traveler's feet take, and the marks that they leave.
 import ../rules/sight { Point }
+import ../rules/things { marks }
 import ../rules/village { Leg, Village }
 import ./brush
 import ./sheet { Sheet }
+import ./strokes
+import ./traveler
 import ./vector { Vector }
 
 // A trail's points are about this far apart, and there's a footprint at every third.
@@ -13,26 +16,67 @@ pub type Trail = List<Vector>
 // The traveler's feet go below a spot, which puts their eyes on the point that the rules look from.
 pub fn stance(sheet: Sheet, spot: Point) -> Vector { sheet.place(spot) + Vector(0, 48) }
 
+// This is counted in a trail's points.
+const polite_distance = 17
+
+// The point at which the traveler stops, to regard what's at the trail's end.
+pub fn polite_stop(trail: Trail) -> Int { max(trail.size - 1 - polite_distance, 0) }
+
 data Obstacle { center: Vector, radius: F64 }
 
 fn Obstacle.new(center: Vector, radius: F64) -> Obstacle { Obstacle { center, radius } }
 
-// Tries a fan of curves, and takes the one that tramples least.
+// Tries a fan of curves, and takes the one that tramples least, of those that will do.
 pub fn trail_of(leg: Leg, village: Village, sheet: Sheet) -> Trail {
   (from, to) = (stance(sheet, leg.from), stance(sheet, leg.end()))
   if from == to { return [from] }
 
   groves = village.groves.map(it => Obstacle(sheet.place(it.center), F64(it.radius + 10)))
   obstacles = groves + village.landmarks.map(it => Obstacle(sheet.place(it.at) - Vector(0, 12), 60))
-  best = fan(from, to).min_by(curve => cost(curve, obstacles, sheet.size()).to_int_clamped())
-    else panic("the fan is empty")
-  evenly_spaced(best.map(at => outside(groves, at)))
+  for approaches in [usual_approaches, spare_approaches] {
+    curves = fan(from, to, approaches).map(it => (cost(it, obstacles, sheet.size()), it))
+    for (_, curve) in curves.sorted_by(it => it.0.to_int_clamped()) {
+      trail = evenly_spaced(curve.map(at => outside(groves, at)))
+      if enters_a_grove(trail, village, sheet) { continue }
+      if not stops_on_a_stroke(trail, village, sheet) { return trail }
+    }
+  }
+
+  panic("no curve makes a trail")
 }
 
-// Each curve comes in from one side, so that the traveler ends up facing what they've found.
-fn fan(from: Vector, to: Vector) -> List<Trail> {
+// A curve through a grove's middle is pushed out to both sides, and so cuts across it.
+fn enters_a_grove(trail: Trail, village: Village, sheet: Sheet) -> Bool {
+  village.groves.any(
+    it => trail.any(at => (sheet.place(it.center) - at).length() <= F64(it.radius))
+  )
+}
+
+// Whether more than a third of any stroke would be behind the traveler.
+fn stops_on_a_stroke(trail: Trail, village: Village, sheet: Sheet) -> Bool {
+  feet = trail[polite_stop(trail)]
+  for landmark in village.landmarks {
+    for mark in marks(landmark.thing) {
+      points = strokes.points_of(mark)
+      hidden = points.count(at => traveler.may_cover(sheet.place(landmark.at) + at - feet))
+      if hidden * 3 > points.size { return true }
+    }
+  }
+
+  false
+}
+
+// Each curve comes in from one side, so that the traveler ends up beside what they've found.
+const usual_approaches: List<Vector> = [
+  Vector(-130, 25), Vector(130, 25), Vector(-170, -5), Vector(170, -5),
+]
+
+// These stop in a narrower gap between two things.
+const spare_approaches: List<Vector> = [Vector(-90, 40), Vector(90, 40)]
+
+fn fan(from: Vector, to: Vector, approaches: [Vector]) -> List<Trail> {
   var curves = List<Trail>()
-  for approach in [Vector(-130, 25), Vector(130, 25), Vector(-170, -5), Vector(170, -5)] {
+  for approach in approaches {
     for swing in [60.0, -60.0, 130.0, -130.0, 220.0, -220.0] {
       controls = [from, from.toward(to, 0.3) + (to - from).sideways() * swing, to + approach, to]
       curves.push(List.filled_by(41, i => brush.on_curve(controls, F64(i) / 40.0)))
@@ -42,7 +86,7 @@ fn fan(from: Vector, to: Vector) -> List<Trail> {
   curves
 }
 
-// Where even the best curve clips a grove, the trail follows the grove's edge.
+// Where a curve clips a grove, the trail follows the grove's edge.
 fn outside(groves: [Obstacle], at: Vector) -> Vector {
   grove = groves.first_where(it => (at - it.center).length() < it.radius) else return at
   grove.center + (at - grove.center).unit() * grove.radius

@@ -39,7 +39,7 @@ fn expect_a_polite_stop(pose: Pose, found: Vector, village: Village, sheet: Shee
 }
 
 test "every trail in every village joins its two places by a clear path, with a polite stop" {
-  set_time_limit(900s)
+  set_time_limit(400s)
   village = puzzle_for(each(1..=last_village)).village
   for from in viewpoints(village) {
     for stroke in Stroke.all {
