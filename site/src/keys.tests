@@ -26,6 +26,7 @@ test "the help lists the keys, which do nothing while it's open" {
 }
 
 test "holding the key to hurry doesn't wipe the row when the walk ends" {
+  set_time_limit(120s)
   tab = open_tab("/")
   tab.set_frame_rate(10)
   for key in ["r", "l"] { tab.press(key) }

@@ -1,5 +1,5 @@
-import test_tabs { open_tab }
-import ../playing { mime, row }
+import test_tabs { BrowserTab, css, open_tab, wait }
+import ../playing { headline, mime, row }
 
 with test_tabs
 
@@ -35,4 +35,62 @@ test "dragging a gesture moves it, and doesn't take it back" {
   mime(tab, [2, 3])
   tab.drag("Take back the ripple", "Take back the tall line")
   expect row(tab) == ["line", "ripple"]
+}
+
+// Presses every tenth of a second, until `overrun` presses after the walk has ended.
+fn hurry_past_the_end(tab: BrowserTab, overrun: Int, press: fn()) {
+  while headline(tab) == "The traveler wants the bridge." {
+    press()
+    wait(100ms)
+  }
+
+  for _ in 0..overrun {
+    press()
+    wait(100ms)
+  }
+}
+
+data Ending { cards: List<Card>, row: List<Text>, headline: Text }
+
+const endings: List<Ending> = [
+  Ending { cards: [2, 3], row: ["ripple", "line"], headline: "A fine pine, but not the bridge." },
+  Ending { cards: [0, 1], row: ["arch", "arch"], headline: "The bridge, just like the sketch!" },
+]
+
+test "a key that's held to hurry does nothing once the walk has ended" {
+  set_time_limit(120s)
+  (ending, key) = (endings[each(0, 1)], each("g", "enter", "space"))
+  tab = open_tab("/")
+  tab.set_frame_rate(10)
+  mime(tab, ending.cards)
+  tab.press_in("Send them off", "enter")
+  tab.key_down(key)
+  hurry_past_the_end(tab, 20, () => tab.key_repeat(key))
+  tab.key_up(key)
+  expect headline(tab) == ending.headline and row(tab) == ending.row
+  wait(1s)
+  tab.press(key)
+  expect row(tab) == []
+}
+
+test "a late press that was meant to hurry does nothing, whichever button it lands on" {
+  set_time_limit(120s)
+  ending = endings[each(0, 1)]
+  tab = open_tab("/")
+  tab.set_frame_rate(10)
+  mime(tab, ending.cards)
+  tab.click("Send them off")
+
+  // The smaller buttons appear at the right end of the main one.
+  tab.point_at(css(".actions"), each(100.0, 285.0, 340.0), 20)
+  hurry_past_the_end(tab, 4, () => {
+    tab.pointer_down()
+    tab.pointer_up()
+    tab.press("g")
+  })
+
+  expect headline(tab) == ending.headline and row(tab) == ending.row and tab.downloads().is_empty()
+  wait(1s)
+  tab.click(css(".primary"))
+  expect row(tab) == []
 }
