@@ -28,6 +28,7 @@ pub var studied: Leg? = none
 
 pub live legs_done: List<Leg> = @legs[..@cue.legs_done()]
 pub live can_arrange = @phase is :planning | :lost
+pub live is_settling = @phase is :lost | :arrived and settle.running
 pub live can_hint = @can_arrange and not @walks.is_empty()
 
 // The walk that's shown is the rules' own, for the row that's laid out.
@@ -99,6 +100,7 @@ pub fn hint() {
 
 // This is what the main button does.
 pub fn go_on() {
+  if @is_settling { return }
   match @phase {
     :planning => send()
     :walking => hurry()
@@ -121,10 +123,18 @@ fn hurry() {
   if @cue.act != :bow { @pace = hurried_pace }
 }
 
+// The buttons change their meaning as a walk ends, so they rest until the hurrying has stopped.
+pub action settle() {
+  restart if running
+
+  await sleep(750ms)
+}
+
 task walk {
   run while @phase == :walking
 
   for beat in beats(@legs) { await perform(beat) }
+  settle()
   @walks.push(@plan.cards)
   if @plan.arrives() {
     @phase = :arrived

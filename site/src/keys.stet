@@ -27,6 +27,7 @@ fn mime_command(stroke: Stroke) -> Command<Order> {
 var listener = Listener()
 
 pub fn press(event: KeyEvent) {
+  if event.repeat and game.is_settling { game.settle() }
   order = @listener.press(event, commands) else return
   match order {
     :mime(stroke) =>

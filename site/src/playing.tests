@@ -18,7 +18,7 @@ pub fn row(tab: BrowserTab) -> List<Text> {
   attributes(tab, ".slots li", "data-stroke", inside: ".stroke")
 }
 
-// Mimes the cards, sends the traveler off, and waits until they stop.
+// Mimes the cards, sends the traveler off, and waits until they stop and the buttons are ready.
 pub fn direct(tab: BrowserTab, cards: [Int]) {
   tab.set_frame_rate(10)
   mime(tab, cards)
@@ -26,6 +26,7 @@ pub fn direct(tab: BrowserTab, cards: [Int]) {
   wait(1500ms)
   tab.click("Hurry them along")
   expect becomes_true(30s, () => not tab.is_visible("Hurry them along"))
+  expect becomes_true(1s, () => tab.is_enabled(css(".primary")))
 }
 
 pub fn headline(tab: BrowserTab) -> Text { tab.texts(css(".headline")).join("") }

@@ -13,14 +13,21 @@ pub view Tray() {
     <Row/>
     <div class="actions">
       // One button serves every phase, so the keyboard's focus stays on it.
-      <button class="primary" aria-disabled={game.plan.cards.is_empty()} on.click={game.go_on()}>
+      <button
+        class="primary"
+        aria-disabled={game.plan.cards.is_empty() or game.is_settling}
+        on.click={game.go_on()}
+      >
         {next_step()}
       </button>
-      if game.can_hint { <button on.click={game.hint()}>"Hint"</button> }
+      if game.can_hint {
+        <button disabled={game.is_settling} on.click={game.hint()}>"Hint"</button>
+      }
       if game.phase == :arrived {
         <button
           aria-label="Save the painting"
           data-tip="Save the painting"
+          disabled={game.is_settling}
           on.click={save_painting()}
         >
           <Icon name={icons.download}/>
@@ -28,6 +35,7 @@ pub view Tray() {
         <button
           aria-label="Paint it again"
           data-tip="Paint it again"
+          disabled={game.is_settling}
           on.click={game.take_fresh_sheet()}
         >
           <Icon name={icons.rotate_ccw}/>

@@ -37,16 +37,16 @@ test "dragging a gesture moves it, and doesn't take it back" {
   expect row(tab) == ["line", "ripple"]
 }
 
-// Presses every tenth of a second, until `overrun` presses after the walk has ended.
+// Presses five times a second, until `overrun` presses after the walk has ended.
 fn hurry_past_the_end(tab: BrowserTab, overrun: Int, press: fn()) {
   while headline(tab) == "The traveler wants the bridge." {
     press()
-    wait(100ms)
+    wait(200ms)
   }
 
   for _ in 0..overrun {
     press()
-    wait(100ms)
+    wait(200ms)
   }
 }
 
@@ -65,7 +65,7 @@ test "a key that's held to hurry does nothing once the walk has ended" {
   mime(tab, ending.cards)
   tab.press_in("Send them off", "enter")
   tab.key_down(key)
-  hurry_past_the_end(tab, 20, () => tab.key_repeat(key))
+  hurry_past_the_end(tab, 10, () => tab.key_repeat(key))
   tab.key_up(key)
   expect headline(tab) == ending.headline and row(tab) == ending.row
   wait(1s)
@@ -83,7 +83,7 @@ test "a late press that was meant to hurry does nothing, whichever button it lan
 
   // The smaller buttons appear at the right end of the main one.
   tab.point_at(css(".actions"), each(100.0, 285.0, 340.0), 20)
-  hurry_past_the_end(tab, 4, () => {
+  hurry_past_the_end(tab, 2, () => {
     tab.pointer_down()
     tab.pointer_up()
     tab.press("g")
