@@ -1,5 +1,5 @@
 import test_tabs { BrowserTab, css, open_tab, wait }
-import ../playing { headline, mime, row }
+import ../playing { attributes, headline, mime, row }
 
 with test_tabs
 
@@ -93,4 +93,16 @@ test "a late press that was meant to hurry does nothing, whichever button it lan
   wait(1s)
   tab.click(css(".primary"))
   expect row(tab) == []
+}
+
+test "a gesture that's still lifted goes back to its place when the traveler sets off" {
+  tab = open_tab("/")
+  tab.set_frame_rate(10)
+  mime(tab, [2, 3])
+  tab.press_in("Move ripple", "space")
+  tab.press("right")
+  tab.press("g")
+  wait(1s)
+  expect attributes(tab, ".air > g", "data-stroke", inside: ".stroke") == ["ripple", "line"]
+  expect tab.bounding_box("Take back the ripple").x < tab.bounding_box("Take back the tall line").x
 }
