@@ -106,3 +106,32 @@ test "a gesture that's still lifted goes back to its place when the traveler set
   expect attributes(tab, ".air > g", "data-stroke", inside: ".stroke") == ["ripple", "line"]
   expect tab.bounding_box("Take back the ripple").x < tab.bounding_box("Take back the tall line").x
 }
+
+type Lift = keys | pointer | handle
+
+test "however a move was begun, the row that shows during a walk is the one that's followed" {
+  set_time_limit(120s)
+  tab = open_tab("/")
+  tab.set_frame_rate(10)
+  mime(tab, [2, 3])
+  wait(1s)
+  places = tab.bounding_boxes(css(".slots .tile"))
+  match each(Lift.keys, Lift.pointer, Lift.handle) {
+    :keys => {
+      tab.press_in("Move tall line", "space")
+      tab.press("left")
+    }
+    :pointer => {
+      tab.hover("Take back the ripple")
+      tab.pointer_down()
+      for x in [50.0, 110.0] { tab.point_at(css(".slots"), x, 25) }
+    }
+    :handle => tab.tap("Move ripple")
+  }
+
+  if each(true, false) { tab.press("g") } else { tab.press_in("Send them off", "enter") }
+  wait(1500ms)
+  expect tab.is_visible("Hurry them along")
+  expect tab.bounding_boxes(css(".slots .tile")) == places
+  expect row(tab) == attributes(tab, ".air > g", "data-stroke", inside: ".stroke")
+}
