@@ -96,7 +96,9 @@ view Row() {
           <span class="slot" class.filled={slot <= game.plan.cards.size}>"{slot}"</span>
         }
       </div>
+      // The key cancels a move that's unfinished when the traveler sets off.
       <Sortable
+        key={game.can_arrange}
         items={game.plan.cards}
         id={card => card}
         name={card => @hand[card].label}
