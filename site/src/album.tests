@@ -85,3 +85,15 @@ test "the road has two ends" {
   expect open_tab("/?village=1").is_disabled("Previous village")
   expect open_tab("/?village=999").is_disabled("Next village")
 }
+
+test "a painting from a version with more villages doesn't cost the others" {
+  tab = open_tab("/")
+  tab.store(
+    :local,
+    "album",
+    `{"entries":[{"village":3,"walks":[[3,0,1]]},{"village":1000,"walks":[[2]]}]}`,
+  )
+  direct(tab, [0, 1])
+  tab.visit("/?village=3")
+  expect headline(tab) == "The bridge, just like the sketch!"
+}
