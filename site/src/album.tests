@@ -97,3 +97,30 @@ test "a painting from a version with more villages doesn't cost the others" {
   tab.visit("/?village=3")
   expect headline(tab) == "The bridge, just like the sketch!"
 }
+
+// Each part of an entry is in turn missing, of the wrong kind, or out of range.
+fn unreadable_entries() -> List<Text> {
+  odd = ["null", "true", `"x"`, "1.5", "-1", "99999999999999999999", `{}`, `[[[]]]`]
+  odd.flat_map(it => [
+    Text(it),
+    `{"village":` + it + `,"walks":[[0]]}`,
+    `{"village":2,"walks":` + it + "}",
+  ]) + [`{"village":2}`, `{"walks":[[0]]}`]
+}
+
+test "an entry that can't be read hides no other, and is still there after a save" {
+  set_time_limit(120s)
+  good = `{"village":3,"walks":[[3,0,1]]}`
+  tab = open_tab("/")
+  tab.click("Album")
+  for entry in unreadable_entries() {
+    tab.store(:local, "album", `{"entries":[` + "{entry},{good}]}")
+    expect tab.texts(css(".picture > span")) == ["3. To the bridge"]
+  }
+
+  tab.click("Close")
+  before = `{"entries":[` + "{good},{unreadable_entries().join(",")}"
+  tab.store(:local, "album", before + "]}")
+  direct(tab, [0, 1])
+  expect tab.stored(:local, "album") == before + `,{"village":1,"walks":[[0,1]]}]}`
+}
