@@ -1,6 +1,6 @@
 // The finished paintings. Only their walks are saved, since the rest follows from a village's
 // number.
-import json { Json }
+import json { Json, RawJson }
 import storage
 import ./rules/plan { Plan }
 import ./rules/puzzle { Card }
@@ -9,10 +9,38 @@ import ./rules/seeding { VillageNumber, last_village, puzzle_for }
 data Entry { village: VillageNumber, walks: List<List<Card>> }
 Entry is Json
 
-data Album { entries: List<Entry> = [] }
-Album is Json
+data Album { entries: List<Entry> = [], unreadable: List<RawJson> = [] }
+Album is Json { is_saved = true }
 
-live saved = storage.slot("album", Album {})
+// The same JSON, with its entries left unread.
+data LooseAlbum { entries: List<RawJson> = [] }
+LooseAlbum is Json
+
+fn read_album(text: Str) -> Album? {
+  json.decode_saved<Album>(text) catch _ { return salvage(text) }
+}
+
+// An entry that can't be read hides no other, and is saved again as it was.
+fn salvage(text: Str) -> Album? {
+  loose = try json.try_decode<LooseAlbum>(text)
+  var album = Album {}
+  for raw in loose.entries {
+    match json.try_decode<Entry>(raw.text()) {
+      some(entry) => album.entries.push(entry)
+      none => album.unreadable.push(raw)
+    }
+  }
+
+  album
+}
+
+fn write_album(album: Album) -> Text {
+  json.encode(LooseAlbum {
+    entries: album.unreadable + album.entries.map(it => json.encode_raw(it)),
+  })
+}
+
+live saved = storage.slot("album", Album {}, from_text: read_album, to_text: write_album)
 
 pub live villages: List<VillageNumber> = @saved.value.entries.map(it => it.village).sorted()
 

@@ -119,7 +119,7 @@ test "an entry that can't be read hides no other, and is still there after a sav
   }
 
   tab.click("Close")
-  before = `{"entries":[` + "{good},{unreadable_entries().join(",")}"
+  before = `{"entries":[` + "{unreadable_entries().join(",")},{good}"
   tab.store(:local, "album", before + "]}")
   direct(tab, [0, 1])
   expect tab.stored(:local, "album") == before + `,{"village":1,"walks":[[0,1]]}]}`
