@@ -45,6 +45,9 @@ live saved = storage.slot("album", Album {}, from_text: read_album, to_text: wri
 pub live villages: List<VillageNumber> = @saved.value.entries.map(it => it.village).sorted()
 
 pub fn keep(village: VillageNumber, walks: [List<Card>]) {
+  // This replaces the village's last painting, so it has to be one that will open.
+  require is_painting(village, walks)
+
   entry = Entry { village, walks }
   @saved.change(album => {
     album.entries.retain(it => it.village != entry.village)
@@ -56,12 +59,16 @@ pub fn keep(village: VillageNumber, walks: [List<Card>]) {
 // been edited, or be from a version with other villages, so it's checked against the rules.
 pub fn walks_in(village: VillageNumber) -> List<List<Card>>? {
   entry = try @saved.value.entries.first_where(it => it.village == village)
+  if is_painting(village, entry.walks) { entry.walks } else { none }
+}
+
+fn is_painting(village: VillageNumber, walks: [List<Card>]) -> Bool {
   var replay = Plan(puzzle_for(village))
-  for row in entry.walks {
-    if row.is_empty() or not replay.arrange(row) { return none }
+  for row in walks {
+    if row.is_empty() or not replay.arrange(row) { return false }
   }
 
-  if replay.arrives() { entry.walks } else { none }
+  replay.arrives()
 }
 
 pub fn first_unfinished() -> VillageNumber {
