@@ -21,9 +21,9 @@ table difficulty_of(number: VillageNumber) -> Difficulty {
   else   => Difficulty { strokes: 6, landmarks: 14, groves: 3, room: 5, hand: 6 }
 }
 
-// A test shows that the search never comes up empty, so the first village stands in for no other.
+// A test shows that the search never comes up empty.
 pub fn puzzle_for(number: VillageNumber) -> Puzzle {
-  if number == 1 { first_puzzle } else { search(number) else first_puzzle }
+  if number == 1 { first_puzzle } else { search(number) else panic("the search found no village") }
 }
 
 fn search(number: VillageNumber) -> Puzzle? {
