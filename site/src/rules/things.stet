@@ -72,6 +72,13 @@ pub table marks(thing: Thing) -> List<Mark> {
 
 pub fn Thing.has_shape(self, stroke: Stroke) -> Bool { marks(self).any(it => it.stroke == stroke) }
 
+// A thing answers to every stroke that's drawn in it, and to no other.
+claim every thing: Thing {
+  every stroke: Stroke {
+    thing.has_shape(stroke) == marks(thing).map(it => it.stroke).has(stroke)
+  }
+}
+
 // Everything can be mimed, by a stroke that's drawn in it at half size or more.
 claim every thing: Thing {
   any stroke: Stroke { thing.has_shape(stroke) }
