@@ -67,11 +67,16 @@ pub fn Plan.take_hint(edit self) {
   claim @cards.size
     == min(max((old @cards).common_prefix(@hinted_way).size, old @hint_size) + 1, @hinted_way.size)
 
-  // It keeps to the gestures of the last hint's way, unless another shares more with the row.
-  claim gestures_of(@hinted_way, @puzzle.hand) == gestures_of(old @hinted_way, @puzzle.hand)
-    or (old @cards).common_prefix(@hinted_way).size
-      > (old @cards).common_prefix(old @hinted_way).size
-    or old @arrives()
+  // It keeps to the gestures of the last hint's way, unless another shares more with the row than
+  // they do, with whichever cards they're made.
+  claim every twin: List<Card> {
+    if @puzzle.is_way(twin)
+        and gestures_of(twin, @puzzle.hand) == gestures_of(old @hinted_way, @puzzle.hand) {
+      gestures_of(@hinted_way, @puzzle.hand) == gestures_of(twin, @puzzle.hand)
+        or (old @cards).common_prefix(@hinted_way).size > (old @cards).common_prefix(twin).size
+        or old @arrives()
+    }
+  }
 
   // A row that's already a whole way stays as it is, even if a longer way begins with it.
   claim if old @arrives() { @cards == old @cards }
