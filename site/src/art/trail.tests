@@ -1,4 +1,4 @@
-import ../journey { Cue, Pose, pose_at }
+import ../journey { Cue, Pose, beats, pose_at }
 import ../rules/model { viewpoints }
 import ../rules/seeding { last_village, puzzle_for }
 import ../rules/things { Stroke, marks }
@@ -15,19 +15,28 @@ fn is_behind(pose: Pose, point: Vector) -> Bool {
     or (-25.0 < x < -5.0 and -49.0 < y < -27.0)
 }
 
+fn expect_open_ground(at: Vector, village: Village, sheet: Sheet) {
+  expect 0.0 < at.x < sheet.size().x and 0.0 < at.y < sheet.size().y
+  expect village.groves.all(it => (sheet.place(it.center) - at).length() > F64(it.radius))
+}
+
 fn expect_a_clear_path(trail: Trail, village: Village, sheet: Sheet) {
   for i in 1..trail.size {
-    at = trail[i]
-    expect (at - trail[i - 1]).length() < 5.01
-    expect 0.0 < at.x < sheet.size().x and 0.0 < at.y < sheet.size().y
-    expect village.groves.all(it => (sheet.place(it.center) - at).length() > F64(it.radius))
+    expect (trail[i] - trail[i - 1]).length() < 5.01
+    expect_open_ground(trail[i], village, sheet)
   }
 }
 
-// The traveler is near what they found and faces it, and two thirds of every stroke still show.
-fn expect_a_polite_stop(pose: Pose, found: Vector, village: Village, sheet: Sheet) {
-  expect (found + Vector(0, 48) - pose.at).length() < 90.0
-  expect pose.faces_left == (found.x < pose.at.x)
+// Where the traveler is left once all of a walk has been acted out.
+fn at_rest(legs: [Leg], trails: [Trail]) -> Pose {
+  last = beats(legs).last() else panic("the walk has no beats")
+  pose_at(trails, Cue { leg: last.leg, act: last.act, part: 1.0 })
+}
+
+// The traveler stands still on open ground, and two thirds of every stroke still show.
+fn expect_a_clear_view(pose: Pose, village: Village, sheet: Sheet) {
+  expect pose.stride == 0.0
+  expect_open_ground(pose.at, village, sheet)
   for landmark in village.landmarks {
     for mark in marks(landmark.thing) {
       middle = sheet.place(landmark.at) + Vector(F64(mark.x), F64(mark.y))
@@ -38,8 +47,25 @@ fn expect_a_polite_stop(pose: Pose, found: Vector, village: Village, sheet: Shee
   }
 }
 
-test "every trail in every village joins its two places by a clear path, with a polite stop" {
-  set_time_limit(400s)
+// A walk ends with the last gesture that found something, or else at the start, and then any
+// number of shrugs. However many, the traveler is near that place, and faces what's there.
+fn expect_polite_endings(leg: Leg, trail: Trail, village: Village, sheet: Sheet) {
+  var legs: List<Leg> = [leg], trails: List<Trail> = [trail]
+  unseen = Stroke.all.first_where(stroke => village.pick(leg.end(), stroke) is none)
+  for _ in 0..=2 {
+    pose = at_rest(legs, trails)
+    expect_a_clear_view(pose, village, sheet)
+    expect (sheet.place(leg.end()) + Vector(0, 48) - pose.at).length() < 90.0
+    expect pose.faces_left == (sheet.place(leg.end()).x < pose.at.x)
+
+    shrug = Leg { from: leg.end(), stroke: unseen else return, found: none }
+    legs.push(shrug)
+    trails.push(trail_of(shrug, village, sheet))
+  }
+}
+
+test "every trail in every village is a clear path, and every walk ends with a polite stop" {
+  set_time_limit(600s)
   village = puzzle_for(each(1..=last_village)).village
   for from in viewpoints(village) {
     for stroke in Stroke.all {
@@ -48,9 +74,8 @@ test "every trail in every village joins its two places by a clear path, with a 
         trail = trail_of(leg, village, sheet)
         expect trail.first() == stance(sheet, from) and trail.last() == stance(sheet, leg.end())
         expect_a_clear_path(trail, village, sheet)
-        if leg.found is some(found) {
-          pose = pose_at([trail], Cue.at_end([leg]))
-          expect_a_polite_stop(pose, sheet.place(found.at), village, sheet)
+        if leg.found is not none or from == village.start {
+          expect_polite_endings(leg, trail, village, sheet)
         }
       }
     }
