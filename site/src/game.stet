@@ -39,6 +39,9 @@ tested claim if @phase is :lost | :arrived {
   (@phase == :arrived) == (@legs.last()?.end() == @plan.puzzle.goal.at)
 }
 
+// They come to rest where the pictures, and the tests of every village, take them to.
+tested claim if @phase is :lost | :arrived { @cue == Cue.at_end(@legs) }
+
 fn requested_village() -> VillageNumber? {
   text = try router.query("village")
   VillageNumber.of(try text.to_int())

@@ -6,7 +6,8 @@ import ./rules/sight { distance }
 import ./rules/village { Leg }
 
 // The traveler stops short of a landmark to regard it, and steps up to it to look for the next.
-pub type Act = bow | look | walk | regard | step_up | shrug
+// If nothing more is found, they step back again, so that they don't stay in front of it.
+pub type Act = bow | look | walk | regard | step_up | shrug | step_back
 
 // A moment of the performance, where `part` runs from 0 to 1 through the act.
 pub data Cue { leg: Int = 0, act: Act = :bow, part: F64 = 0.0 }
@@ -14,6 +15,7 @@ pub data Cue { leg: Int = 0, act: Act = :bow, part: F64 = 0.0 }
 pub data Beat { leg: Int, act: Act, seconds: F64 }
 
 const walking_speed = 190.0
+const step_seconds = 0.45
 
 pub fn beats(legs: [Leg]) -> List<Beat> {
   var script: List<Beat> = [Beat { leg: 0, act: :bow, seconds: 1.0 }]
@@ -26,13 +28,22 @@ pub fn beats(legs: [Leg]) -> List<Beat> {
 
     script.push(Beat { leg, act: :walk, seconds: distance(it.from, it.end()) / walking_speed })
     script.push(Beat { leg, act: :regard, seconds: 1.1 })
-    if leg + 1 < legs.size { script.push(Beat { leg, act: :step_up, seconds: 0.45 }) }
+    if leg + 1 < legs.size {
+      script.push(Beat { leg, act: :step_up, seconds: step_seconds })
+    }
+  }
+
+  if legs.last() is some(last) and last.found is none and legs.any(it => it.found is not none) {
+    script.push(Beat { leg: legs.size - 1, act: :step_back, seconds: step_seconds })
   }
 
   script
 }
 
-pub fn Cue.at_end(legs: [Leg]) -> Cue { Cue { leg: legs.size - 1, act: :regard, part: 1.0 } }
+pub fn Cue.at_end(legs: [Leg]) -> Cue {
+  last = beats(legs).last() else panic("every walk has a bow")
+  Cue { leg: last.leg, act: last.act, part: 1.0 }
+}
 
 // How many gestures have come to something.
 pub fn Cue.legs_done(self) -> Int {
@@ -58,7 +69,7 @@ pub fn trodden(trails: [Trail], cue: Cue) -> List<Trail> {
   last = current.size - 1
   pause = polite_stop(current)
   reached = match cue.act {
-    :bow | :look | :shrug => 0
+    :bow | :look | :shrug | :step_back => 0
     :walk => share(pause, cue.part)
     :regard => pause
     :step_up => pause + share(last - pause, cue.part)
@@ -73,6 +84,19 @@ fn share(count: Int, part: F64) -> Int { (F64(count) * part).round().to_int_clam
 pub data Pose { at: Vector, faces_left: Bool = false, stride: F64 = 0.0, bow: F64 = 0.0 }
 
 pub fn pose_at(trails: [Trail], cue: Cue) -> Pose {
+  if cue.act == :step_back {
+    // This is the step up to the last find, played backward.
+    leg = trails.find_last_where(it => it.size > 1) else panic("there's nothing to step back from")
+    return pose_at(
+      trails,
+      if cue.part < 1.0 {
+        Cue { leg, act: :step_up, part: 1.0 - cue.part }
+      } else {
+        Cue { leg, act: :regard, part: 1.0 }
+      },
+    )
+  }
+
   current = trails[cue.leg]
   reached = trodden(trails, cue)[cue.leg].size - 1
   last = current.size - 1

@@ -1,4 +1,4 @@
-import ../journey { Cue, Pose, beats, pose_at }
+import ../journey { Cue, Pose, pose_at }
 import ../rules/model { viewpoints }
 import ../rules/seeding { last_village, puzzle_for }
 import ../rules/things { Stroke, marks }
@@ -27,12 +27,6 @@ fn expect_a_clear_path(trail: Trail, village: Village, sheet: Sheet) {
   }
 }
 
-// Where the traveler is left once all of a walk has been acted out.
-fn at_rest(legs: [Leg], trails: [Trail]) -> Pose {
-  last = beats(legs).last() else panic("the walk has no beats")
-  pose_at(trails, Cue { leg: last.leg, act: last.act, part: 1.0 })
-}
-
 // The traveler stands still on open ground, and two thirds of every stroke still show.
 fn expect_a_clear_view(pose: Pose, village: Village, sheet: Sheet) {
   expect pose.stride == 0.0
@@ -53,7 +47,7 @@ fn expect_polite_endings(leg: Leg, trail: Trail, village: Village, sheet: Sheet)
   var legs: List<Leg> = [leg], trails: List<Trail> = [trail]
   unseen = Stroke.all.first_where(stroke => village.pick(leg.end(), stroke) is none)
   for _ in 0..=2 {
-    pose = at_rest(legs, trails)
+    pose = pose_at(trails, Cue.at_end(legs))
     expect_a_clear_view(pose, village, sheet)
     expect (sheet.place(leg.end()) + Vector(0, 48) - pose.at).length() < 90.0
     expect pose.faces_left == (sheet.place(leg.end()).x < pose.at.x)

@@ -53,7 +53,7 @@ pub view Painting(
 
 fn things_found(legs: [Leg]) -> List<Thing> { legs.filter_map(leg => leg.found?.thing) }
 
-// The last trail stops where the traveler did, a little short of the landmark.
+// The footprints go as far as the traveler did, which after a last find is a little short of it.
 fn walked(village: Village, sheet: Sheet, legs: [Leg]) -> List<Trail> {
   trodden(legs.map(leg => trail_of(leg, village, sheet)), Cue.at_end(legs))
 }

@@ -37,7 +37,7 @@ pub view Stage(sheet: Sheet) {
   // Once they have arrived, they're part of the painting.
   if game.phase != :arrived { <Traveler pose={@pose}/> }
   <Air sheet={sheet} above={@pose.at}/>
-  if game.phase != :planning and game.cue.act == :shrug {
+  if game.phase != :planning and game.cue.act is :shrug | :step_back {
     <text class="puzzled" x={@pose.at.x + 30.0} y={@pose.at.y - 58.0}>"?"</text>
   }
 }
