@@ -2,6 +2,7 @@ import ../journey { Cue, Pose, pose_at }
 import ../rules/model { viewpoints }
 import ../rules/seeding { last_village, puzzle_for }
 import ../rules/things { Stroke, marks }
+import ./question
 import ./strokes
 
 const spines = Stroke.all.map(stroke => brush.lines_of(strokes.spine(stroke))[0])
@@ -27,15 +28,26 @@ fn expect_a_clear_path(trail: Trail, village: Village, sheet: Sheet) {
   }
 }
 
-// The traveler stands still on open ground, and two thirds of every stroke still show.
-fn expect_a_clear_view(pose: Pose, village: Village, sheet: Sheet) {
+// The traveler stands still on open ground, and two thirds of every stroke still show, past
+// them and any question mark.
+fn expect_a_clear_view(pose: Pose, has_shrugged: Bool, village: Village, sheet: Sheet) {
   expect pose.stride == 0.0
   expect_open_ground(pose.at, village, sheet)
+  expect 26.0 <= pose.at.x <= sheet.size().x - 26.0
+  asking = if has_shrugged { some(pose.at + question.place(pose.at, village, sheet)) } else { none }
+  if asking is some(at) { expect 10.0 < at.x < sheet.size().x - 10.0 and at.y > 14.0 }
   for landmark in village.landmarks {
     for mark in marks(landmark.thing) {
       middle = sheet.place(landmark.at) + Vector(F64(mark.x), F64(mark.y))
       spine = spines[Int(mark.stroke)]
-      hidden = spine.count(it => is_behind(pose, middle + it * (F64(mark.percent) / 100.0)))
+      hidden = spine.count(it => {
+        point = middle + it * (F64(mark.percent) / 100.0)
+        is_behind(pose, point)
+          or (asking is some(at)
+            and (point.x - at.x).abs() < 10.0
+            and (point.y - at.y).abs() < 14.0)
+      })
+
       expect hidden * 3 <= spine.size
     }
   }
@@ -46,9 +58,9 @@ fn expect_a_clear_view(pose: Pose, village: Village, sheet: Sheet) {
 fn expect_polite_endings(leg: Leg, trail: Trail, village: Village, sheet: Sheet) {
   var legs: List<Leg> = [leg], trails: List<Trail> = [trail]
   unseen = Stroke.all.first_where(stroke => village.pick(leg.end(), stroke) is none)
-  for _ in 0..=2 {
+  for shrugs in 0..=2 {
     pose = pose_at(trails, Cue.at_end(legs))
-    expect_a_clear_view(pose, village, sheet)
+    expect_a_clear_view(pose, shrugs > 0, village, sheet)
     expect (sheet.place(leg.end()) + Vector(0, 48) - pose.at).length() < 90.0
     expect pose.faces_left == (sheet.place(leg.end()).x < pose.at.x)
 

@@ -1,9 +1,10 @@
 // Everything that moves, drawn over the painting.
+import ../art/question
 import ../art/sheet { Sheet }
 import ../art/trail { footprints, stance, trail_of }
 import ../art/vector { Vector }
 import ../game
-import ../journey { Pose, pose_at, trodden }
+import ../journey { Cue, Pose, pose_at, trodden }
 import ../rules/puzzle { Card }
 import ../rules/things { marks }
 import ./survey { Survey }
@@ -16,6 +17,13 @@ pub view Stage(sheet: Sheet) {
     Pose { at: stance(sheet, @village.start) }
   } else {
     pose_at(@trails, game.cue)
+  }
+
+  // The last shrug's mark stays up while the player thinks, so it's placed for where the walk ends.
+  live question_place = if game.legs.is_empty() {
+    Vector {}
+  } else {
+    question.place(pose_at(@trails, Cue.at_end(game.legs)).at, @village, sheet)
   }
 
   if game.cue.act is :look | :walk {
@@ -38,7 +46,8 @@ pub view Stage(sheet: Sheet) {
   if game.phase != :arrived { <Traveler pose={@pose}/> }
   <Air sheet={sheet} above={@pose.at}/>
   if game.phase != :planning and game.cue.act is :shrug | :step_back {
-    <text class="puzzled" x={@pose.at.x + 30.0} y={@pose.at.y - 58.0}>"?"</text>
+    mark = @pose.at + @question_place
+    <text class="puzzled" x={mark.x} y={mark.y + 14.0}>"?"</text>
   }
 }
 

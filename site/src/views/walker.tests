@@ -3,7 +3,7 @@ import ../playing { direct, headline }
 
 with test_tabs
 
-// Whether the traveler's box is clear of the middle of one of a thing's strokes.
+// Whether the traveler and any question mark are clear of the middle of one of a thing's strokes.
 fn shows(tab: BrowserTab, thing: Str, stroke: Str) -> Bool {
   box = tab.bounding_box(css("[data-thing={thing}] [data-stroke={stroke}]"))
   middle = BoundingBox {
@@ -13,7 +13,7 @@ fn shows(tab: BrowserTab, thing: Str, stroke: Str) -> Bool {
     height: 1,
   }
 
-  not tab.bounding_box(css(".traveler")).overlaps(middle)
+  not tab.bounding_boxes(css(".traveler, .puzzled")).any(it => it.overlaps(middle))
 }
 
 test "the traveler stops beside the cat, and not on its tail" {
