@@ -65,6 +65,27 @@ test "a phone held sideways shows the village and the controls together" {
   expect village.y >= 0.0 and village.y + village.height <= 390.0
 }
 
+test "an upright phone shows the village with the controls, and with the story's last line" {
+  set_time_limit(120s)
+  (width, height) = each((390, 664), (360, 640))
+  tab = open_tab("/?village=500")
+  tab.resize(width, height)
+  mime(tab, [4, 0, 2, 5, 1])
+  expect_to_fit(tab, width, height)
+  direct(tab, [])
+  expect headline(tab) == "A fine stream, but not the waterwheel."
+  expect tab.texts(css(".actions button")) == ["Start over", "Hint"]
+  expect_to_fit(tab, width, height)
+  expect tab.bounding_boxes(css(".tile, .primary")).all(it => it.height >= 44.0)
+  if width == 390 { expect tab.bounding_box(css(".scene")).width >= 240.0 }
+
+  tab.scroll_by(css("html"), 0, 1000)
+  tab.click(css(".diary li:last-child button"))
+  (village, line) = (tab.bounding_box(css(".scene")), tab.bounding_box(css(".studied")))
+  expect village.y >= 0.0 and village.y + village.height <= line.y
+  expect line.y + line.height <= F64(height) and tab.is_visible(css(".survey"))
+}
+
 // Sideways phones, with and without the browser's bars, and then other windows.
 const windows = [
   (568, 320), (640, 360), (667, 375), (740, 360), (844, 330), (844, 390), (932, 430),
