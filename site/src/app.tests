@@ -1,4 +1,4 @@
-import test_tabs { BrowserTab, css, open_tab, wait }
+import test_tabs { BoundingBox, BrowserTab, css, open_tab, wait }
 import ./playing { direct, distance_to, headline, mime }
 
 with test_tabs
@@ -93,15 +93,20 @@ const windows = [
   (768, 1024),
 ]
 
+// Upright phones from the smallest up, in every shape from nearly square to very tall.
+const upright_windows: List<(Int, Int)> = [360, 390, 430, 600, 620].flat_map(
+  width => [640, 664, 721, 781, 861, 932].map(height => (width, height))
+)
+
 fn expect_to_fit_every_window(tab: BrowserTab) {
-  for (width, height) in windows {
+  for (width, height) in upright_windows + windows {
     tab.resize(width, height)
     expect_to_fit(tab, width, height)
   }
 }
 
 test "the village and the controls are in view together, in each window and at each stage" {
-  set_time_limit(240s)
+  set_time_limit(400s)
 
   // The waterwheel has the longest name.
   tab = open_tab("/?village=500")
@@ -113,6 +118,29 @@ test "the village and the controls are in view together, in each window and at e
   direct(tab, [])
   expect headline(tab) == "The waterwheel, just like the sketch!"
   expect_to_fit_every_window(tab)
+}
+
+fn is_in_window(box: BoundingBox, height: Int) -> Bool {
+  box.y >= 0.0 and box.y + box.height <= F64(height)
+}
+
+test "on any upright phone, the whole village shows with each line of the story" {
+  set_time_limit(400s)
+  tab = open_tab("/?village=500")
+  direct(tab, [4, 0, 2, 5, 1])
+  for (width, height) in upright_windows {
+    tab.resize(width, height)
+    tab.scroll_by(css("html"), 0, 1000)
+    expect is_in_window(tab.bounding_box(css(".scene")), height)
+
+    // Going back up the story by the keyboard mustn't leave a line behind the village.
+    for number in reverse 1..=5 {
+      tab.press_in(css(".diary li:nth-child({number}) button"), "enter")
+      (village, line) = (tab.bounding_box(css(".scene")), tab.bounding_box(css(".studied")))
+      expect is_in_window(village, height) and is_in_window(line, height)
+      expect not line.overlaps(village)
+    }
+  }
 }
 
 test "turning the sheet in the middle of a walk doesn't change where it ends" {
