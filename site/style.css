@@ -76,6 +76,41 @@ dialog h2 { margin: 0; font-size: 1.5rem; font-style: italic; font-weight: 400 }
   .easel { position: static; height: clamp(28rem, 100svh - 21.5rem, 152vw) }
 }
 
+/* Held upright, the village takes the height that the controls leave, and the story scrolls under
+   it. A sticky box stays within its grid area, so the easel's runs on to the page's end. */
+@media (orientation: portrait) and (min-height: 501px) {
+  .game {
+    --easel-height: min(100svh - 21.5rem, 152vw);
+    grid-template-rows: auto auto var(--easel-height) auto auto;
+  }
+
+  .easel {
+    grid-row-end: -1;
+    position: sticky;
+    top: 0.4rem;
+    z-index: 1;
+    align-self: start;
+    height: var(--easel-height);
+    margin-inline: -0.75rem;
+    padding-inline: 0.75rem;
+    background: var(--desk);
+    box-shadow: 0 -0.4rem var(--desk), 0 0.2rem var(--desk);
+  }
+
+  /* The keyboard's focus never lands behind the village. */
+  .tray button, .diary button { scroll-margin-top: calc(var(--easel-height) + 1rem) }
+}
+
+/* On a shorter phone, the village is larger with the sketch beside it. See views/sketch.css too. */
+@media (orientation: portrait) and (min-height: 501px) and (max-width: 600px) and (min-aspect-ratio: 1 / 2) {
+  .game {
+    --easel-height: min(100svh - 15.75rem, (100vw - 8.5rem) * 1.615);
+    grid-template: "header" auto "easel" var(--easel-height) "tray" auto "diary" auto / minmax(0, 1fr);
+  }
+
+  .easel { padding-left: 7.75rem }
+}
+
 /* A phone held sideways has a phone's controls beside the village, and the story below them. */
 @media (max-height: 500px) and (min-width: 540px) {
   .game {

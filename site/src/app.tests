@@ -128,6 +128,9 @@ test "on any upright phone, the whole village shows with each line of the story"
   set_time_limit(400s)
   tab = open_tab("/?village=500")
   direct(tab, [4, 0, 2, 5, 1])
+
+  // A pointer that rested on the story would choose a line of its own.
+  tab.hover(css("h1"))
   for (width, height) in upright_windows {
     tab.resize(width, height)
     tab.scroll_by(css("html"), 0, 1000)

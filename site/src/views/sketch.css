@@ -18,3 +18,22 @@ p { margin: 0; line-height: 1.25 }
   .headline { margin: 0; font-size: 1.05rem }
   .detail { font-size: 0.85rem }
 }
+
+/* A shorter upright phone has the request in the easel's left margin, where it stays put too. */
+@media (orientation: portrait) and (min-height: 501px) and (max-width: 600px) and (min-aspect-ratio: 1 / 2) {
+  .request {
+    grid-area: easel / 1 / -1;
+    position: sticky;
+    top: 0.4rem;
+    z-index: 2;
+    flex-direction: column;
+    align-self: start;
+    align-items: start;
+    width: 6.5rem;
+    height: var(--easel-height);
+    padding-top: 0.3rem;
+  }
+
+  .sketch { width: 6rem }
+  .headline { margin-bottom: 0.4rem }
+}
