@@ -1,0 +1,1 @@
+// The unfinished work of each village that has no painting.
