@@ -7,18 +7,28 @@ pub type Plan {
   pub readonly cards: List<Card> = [],
 
   // The way that the last hint followed, and how many of its cards that hint laid out.
-  hinted_way: List<Card>,
-  hint_size: Int = 0,
+  pub readonly hinted_way: List<Card>,
+  pub readonly hint_size: Int = 0,
 }
   claim is_legal_row(@cards, @puzzle.hand.size, @puzzle.room)
   claim @puzzle.is_way(@hinted_way) and 0 <= @hint_size <= @hinted_way.size
 
-pub fn Plan.new(take puzzle: Puzzle) -> Plan {
   // Before any hint, a tie goes to the way that the village was seeded with.
+  claim if @hint_size == 0 { @hinted_way == @puzzle.solution }
+
+pub fn Plan.new(take puzzle: Puzzle) -> Plan {
   claim result.hinted_way == puzzle.solution and result.hint_size == 0
   claim result.puzzle == puzzle and result.cards.is_empty()
 
   Plan { hinted_way: puzzle.solution, puzzle }
+}
+
+// Puts a plan together again from its parts. Returns none if they aren't a plan's.
+pub fn Plan.checked(puzzle: Puzzle, cards: [Card], hinted_way: [Card], hint_size: Int) -> Plan? {
+  if not is_legal_row(cards, puzzle.hand.size, puzzle.room) { return none }
+  if not puzzle.is_way(hinted_way) or not 0 <= hint_size <= hinted_way.size { return none }
+  if hint_size == 0 and hinted_way != puzzle.solution { return none }
+  Plan { puzzle, cards, hinted_way, hint_size }
 }
 
 // The player's changes all come through here. Returns false if the new row isn't allowed.
