@@ -44,7 +44,8 @@ live saved = storage.slot("album", Album {}, from_text: read_album, to_text: wri
 
 pub live villages: List<VillageNumber> = @saved.value.entries.map(it => it.village).sorted()
 
-pub fn keep(village: VillageNumber, walks: [List<Card>]) {
+// Returns false if the browser wouldn't save it.
+pub fn keep(village: VillageNumber, walks: [List<Card>]) -> Bool {
   // This replaces the village's last painting, so it has to be one that will open.
   require is_painting(village, walks)
 
@@ -53,6 +54,8 @@ pub fn keep(village: VillageNumber, walks: [List<Card>]) {
     album.entries.retain(it => it.village != entry.village)
     album.entries.push(copy entry)
   })
+
+  not @saved.has_failed
 }
 
 // The rows that were tried in a finished village, of which the last arrived. What's saved may have

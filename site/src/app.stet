@@ -1,7 +1,9 @@
 import site
 import widgets/tooltips { Tooltips }
+import ./album
 import ./game
 import ./keys
+import ./shelf
 import ./views/diary { Diary }
 import ./views/scene { Scene }
 import ./views/signpost { Signpost }
@@ -9,6 +11,9 @@ import ./views/sketch { Sketch }
 import ./views/tray { Tray }
 
 const config = site.Config { base: "./" }
+
+// Nothing else writes to the browser's storage.
+claim never uses Storage.set except [album.keep, shelf.keep]
 
 view Page() {
   <main class="game light" on.keydown={keys.press(event)}>

@@ -6,6 +6,8 @@ import ./rules/plan { Plan }
 import ./rules/puzzle { Card, gestures_of }
 import ./rules/seeding { VillageNumber, last_village, puzzle_for }
 import ./rules/village { Leg }
+import ./rules/work { Work }
+import ./shelf
 
 pub type Phase = planning | walking | lost | arrived
 
@@ -30,6 +32,7 @@ pub live legs_done: List<Leg> = @legs[..@cue.legs_done()]
 pub live can_arrange = @phase is :planning | :lost
 pub live is_settling = @phase is :lost | :arrived and settle.running
 pub live can_hint = @can_arrange and not @walks.is_empty()
+live has_painting = album.walks_in(@number) is not none
 
 // The walk that's shown is the rules' own, for the row that's laid out.
 tested claim @phase == :planning or @legs == @plan.puzzle.village.walk(@plan.gestures())
@@ -60,15 +63,26 @@ pub fn go_to(village: VillageNumber) {
   if village == @number { open(village) } else { router.push("?village={village}") }
 }
 
-// A village that has been crossed opens on its finished painting.
+// A village that has been crossed opens on its finished painting, and any other as it was left.
 fn open(village: VillageNumber) {
   @number = village
   take_fresh_sheet()
-  @walks = album.walks_in(village) else return
-  arrange(@walks[@walks.size - 1])
+  @walks = album.walks_in(village) else return resume_work()
+  _ = @plan.arrange(@walks[@walks.size - 1])
   @legs = @plan.puzzle.village.walk(@plan.gestures())
   @cue = Cue.at_end(@legs)
   @phase = :arrived
+}
+
+fn resume_work() {
+  work = shelf.work_in(@number) else return
+  @plan = work.resume(@plan.puzzle) else return
+  @walks = work.tries
+}
+
+// Only a change calls this, so a tab that's just looking never undoes another's work.
+fn keep_work() {
+  if not @has_painting { shelf.keep(@number, Work.of(@plan, @walks)) }
 }
 
 pub fn take_fresh_sheet() {
@@ -81,7 +95,9 @@ pub fn take_fresh_sheet() {
 
 // Changing the row calls a lost traveler back to the start.
 pub fn arrange(cards: [Card]) {
-  if @can_arrange and @plan.arrange(cards) { call_back() }
+  if not @can_arrange or not @plan.arrange(cards) { return }
+  call_back()
+  keep_work()
 }
 
 fn call_back() {
@@ -99,6 +115,7 @@ pub fn hint() {
   if not @can_hint { return }
   @plan.take_hint()
   call_back()
+  keep_work()
 }
 
 // This is what the main button does.
@@ -119,6 +136,9 @@ fn send() {
   @pace = 1.0
   @studied = none
   @phase = :walking
+
+  // If the walk is cut short, this is the row to come back to, whatever another tab has laid out.
+  keep_work()
 }
 
 // The bow can't be hurried, so a double click on Send doesn't spoil the walk.
@@ -142,10 +162,11 @@ task walk {
   if @plan.arrives() {
     @phase = :arrived
     @studied = none
-    album.keep(@number, @walks)
+    if album.keep(@number, @walks) { shelf.keep(@number, none) }
   } else {
     @phase = :lost
     @studied = @legs.last()
+    keep_work()
   }
 }
 

@@ -53,6 +53,94 @@ test "a walk that's cut short is no try and no painting, and its row can be sent
   expect tab.stored_keys(:local) == ["album"]
 }
 
+test "work with a card used twice gives just its own village a fresh sheet" {
+  tab = open_tab("/?village=30")
+  direct(tab, way_across_30)
+  for (village, card) in [(7, 3), (8, 5)] {
+    tab.visit("/?village={village}")
+    mime(tab, [card])
+  }
+
+  kept = tab.stored(:local, "work/7") else ""
+  expect kept.contains(`"row":[3]`)
+  tab.store(:local, "work/7", kept.replace(`"row":[3]`, `"row":[3,3]`))
+  tab.reload()
+  expect row(tab) == ["curl"]
+  tab.click("Previous village")
+  expect row(tab) == [] and headline(tab) == "The traveler wants the bridge."
+  tab.visit("/?village=30")
+  expect headline(tab) == "The mushroom, just like the sketch!"
+}
+
+const saved_work = `{"row":[2],"tries":[[0]],"hinted_way":[0,1],"hint_size":1}`
+
+// Each part is in turn of the wrong kind or out of range, and then there's a try that arrives.
+fn spoiled_works() -> List<Text> {
+  odd = ["null", `"x"`, "-1", "99999999999999999999", "[9]", "[[]]"]
+  ["[2]", "[[0]]", "[0,1]", "1"].flat_map(
+    part => odd.map(it => saved_work.replace(":{part}", ":{it}"))
+  ) + [saved_work.replace("[[0]]", "[[0,1]]"), saved_work.first_bytes(30), "", `{}`]
+}
+
+test "work that can't be read or isn't allowed gives a fresh sheet, which is kept in its turn" {
+  set_time_limit(240s)
+  tab = open_tab("/?village=1")
+  tab.store(:local, "work/1", saved_work)
+  tab.reload()
+  expect row(tab) == ["ripple"] and tab.is_visible("Hint")
+  for text in spoiled_works() {
+    tab.store(:local, "work/1", text)
+    tab.reload()
+    expect row(tab) == [] and tab.count(css(".old-walk")) == 0 and not tab.is_visible("Hint")
+  }
+
+  mime(tab, [3])
+  tab.reload()
+  expect row(tab) == ["line"] and tab.stored_keys(:local) == ["work/1"]
+}
+
+test "a village whose entry in the album doesn't arrive has no painting, so its work is kept" {
+  tab = open_tab("/?village=1")
+  tab.store(:local, "album", `{"entries":[{"village":1,"walks":[[2]]}]}`)
+  mime(tab, [3])
+  tab.reload()
+  expect row(tab) == ["line"]
+}
+
+test "a full browser says so, and a painting that it can't save leaves its row to send again" {
+  warning = "This browser isn't saving your work, so it will be lost if you leave."
+  tab = open_tab("/?village=1")
+  tab.set_storage_full(true)
+  mime(tab, [0])
+  expect row(tab) == ["arch"] and tab.is_visible(warning)
+  tab.set_storage_full(false)
+  mime(tab, [1])
+  expect not tab.is_visible(warning)
+
+  tab.set_storage_full(true)
+  direct(tab, [])
+  expect headline(tab) == "The bridge, just like the sketch!"
+  tab.reload()
+  expect row(tab) == ["arch", "arch"] and headline(tab) == "The traveler wants the bridge."
+}
+
+test "walks that end at once in three tabs each keep their own village's work or painting" {
+  set_time_limit(120s)
+  games: List<(Int, List<Card>)> = [(1, [0, 1]), (2, [0]), (3, [0])]
+  tabs = games.map(((village, _)) => open_tab("/?village={village}"))
+  for i, tab in tabs {
+    tab.set_frame_rate(4)
+    mime(tab, games[i].1)
+  }
+
+  for tab in tabs { tab.click("Send them off") }
+  wait(40s)
+  for tab in tabs { tab.reload() }
+  expect tabs.map(tab => tab.count(css(".road"))) == [2, 0, 0]
+  expect tabs.map(tab => (row(tab).size, tab.is_visible("Hint")))
+    == [(2, false), (1, true), (1, true)]
+}
+
 // The model has a sheet open in each of two tabs, in village 2 or 3, and puts whole sheets away.
 data Desk {
   village: VillageNumber,

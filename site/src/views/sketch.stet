@@ -1,5 +1,6 @@
 // The traveler's sketch of the place that they want.
 import ../game
+import ../shelf
 import ./ink { Portrait }
 
 pub view Sketch() {
@@ -39,6 +40,8 @@ fn detail() -> Str {
       "A passing neighbor shows you the whole way."
     :planning if game.plan.shows_hint() =>
       "A passing neighbor shows you how to begin. The rest is up to you."
+    :planning if shelf.has_failed =>
+      "This browser isn't saving your work, so it will be lost if you leave."
     :planning | :walking =>
       "Each gesture sends them to the nearest thing in sight with that black stroke."
     :lost => "Change your directions to call them back. A wrong turn can be part of the way."
