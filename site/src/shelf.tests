@@ -1,4 +1,5 @@
 import json
+import random
 import test_tabs { BrowserTab, css, open_tab, wait }
 import ./playing { direct, headline, mime, row }
 import ./rules/plan { Plan }
@@ -161,9 +162,7 @@ fn Drawer.put(edit self, desk: Desk) {
   if desk.is_done { @paintings[desk.village] = desk } else { @unfinished[desk.village] = desk }
 }
 
-type Place = Int where 0 <= it <= 2
-type Move = add(Place) | take_back | hint | send | send_and_leave | reload | leave | change_tab
-type Moves = List<Move> where it.size <= 16
+type Move = add(Card) | take_back | hint | send | send_and_leave | reload | leave | change_tab
 
 fn leave(tab: BrowserTab, edit desk: Desk, drawer: Drawer) {
   tab.click(if desk.village == 2 { "Next village" } else { "Previous village" })
@@ -249,8 +248,18 @@ fn expect_as_in_the_model(moves: [Move]) {
   }
 }
 
-test "whatever two tabs do, each village opens on its painting or its latest work" (moves: Moves) {
+// Sending and hinting come up twice as often, so that some games get as far as a painting.
+const deck: List<Move> = [
+  :add(0), :add(1), :add(2), :take_back, :hint, :hint, :send, :send, :send_and_leave, :reload,
+  :leave, :change_tab,
+]
+
+// Each game needs a browser of its own, so there are a few long ones.
+test "whatever two tabs do, each village opens on its painting or its latest work" {
   set_time_limit(300s)
+  var rng = random.new(each(1..=8))
+  var moves = List<Move>()
+  for _ in 0..40 { moves.push(deck[rng.below(deck.size)]) }
   expect_as_in_the_model(moves)
 }
 
