@@ -42,7 +42,7 @@ tested claim if @phase is :lost | :arrived {
   (@phase == :arrived) == (@legs.last()?.end() == @plan.puzzle.goal.at)
 }
 
-// They come to rest where the pictures, and the tests of every village, take them to.
+// A walk ends on the cue that the paintings draw, and that's tested in every village.
 tested claim if @phase is :lost | :arrived { @cue == Cue.at_end(@legs) }
 
 fn requested_village() -> VillageNumber? {

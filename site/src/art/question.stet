@@ -17,9 +17,8 @@ pub fn place(feet: Vector, village: Village, sheet: Sheet) -> Vector {
   ink = village.landmarks.flat_map(
     it => marks(it.thing).flat_map(strokes.points_of).map(at => sheet.place(it.at) + at - feet)
   )
-  places
-    .filter(it => half_size.x <= feet.x + it.x <= sheet.size().x - half_size.x)
-    .min_by(it => ink.count(at => is_under_mark(at - it)))
+  on_sheet = places.filter(it => half_size.x <= feet.x + it.x <= sheet.size().x - half_size.x)
+  on_sheet.min_by(it => ink.count(at => is_under_mark(at - it)))
     else panic("the traveler is off the sheet")
 }
 
