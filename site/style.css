@@ -87,14 +87,14 @@ dialog h2 { margin: 0; font-size: 1.5rem; font-style: italic; font-weight: 400 }
   .easel {
     grid-row-end: -1;
     position: sticky;
-    top: 0.4rem;
+    top: 0;
     z-index: 1;
     align-self: start;
+    box-sizing: content-box;
     height: var(--easel-height);
-    margin-inline: -0.75rem;
-    padding-inline: 0.75rem;
+    margin: -0.4rem -0.75rem 0;
+    padding: 0.4rem 0.75rem 0.2rem;
     background: var(--desk);
-    box-shadow: 0 -0.4rem var(--desk), 0 0.2rem var(--desk);
   }
 
   /* The keyboard's focus never lands behind the village. */
