@@ -53,7 +53,7 @@ pub fn Plan.gestures(self) -> List<Stroke> { gestures_of(@cards, @puzzle.hand) }
 pub fn Plan.arrives(self) -> Bool {
   claim result == @puzzle.is_way(@cards)
 
-  @puzzle.village.destination(@gestures()) == @puzzle.goal.at
+  @puzzle.brings_everyone(@gestures())
 }
 
 // Lays out more of the way that shares the longest beginning with the row. A tie goes to the way

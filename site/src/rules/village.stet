@@ -5,6 +5,9 @@ import ./things { Stroke, Thing }
 pub data Landmark { thing: Thing, at: Point }
 pub data Village { start: Point, landmarks: List<Landmark> = [], groves: List<Grove> = [] }
 
+// The same village, for someone who sets out from another place in it.
+pub fn Village.starting_at(self, start: Point) -> Village { Village { ..self, start } }
+
 // The traveler looks outward, so they don't see the thing that they're standing at.
 pub fn Village.can_see(self, from: Point, to: Point) -> Bool {
   claim result == (from != to and every grove in @groves { not grove.hides(from, to) })

@@ -20,7 +20,7 @@ pub fn Work.resume(self, puzzle: Puzzle) -> Plan? {
     every row in @tries {
       row.size > 0
         and is_legal_row(row, puzzle.hand.size, puzzle.room)
-        and puzzle.village.destination(gestures_of(row, puzzle.hand)) != puzzle.goal.at
+        and not puzzle.brings_everyone(gestures_of(row, puzzle.hand))
     }
   }
 
