@@ -3,6 +3,7 @@
 import random { Rng }
 import ./first_village { first_puzzle }
 import ./layout
+import ./pairing
 import ./puzzle { Card, Puzzle, unused_card }
 import ./sight { Point }
 import ./things { Stroke, Thing, marks }
@@ -10,6 +11,9 @@ import ./village { Village }
 
 pub const last_village = 999
 pub type VillageNumber = Int where 1 <= it <= last_village
+
+// Every village has a puzzle for one traveler, and another for two.
+pub type Party = one | two
 
 data Difficulty { strokes: Int, landmarks: Int, groves: Int, room: Int, hand: Int }
 
@@ -21,8 +25,12 @@ table difficulty_of(number: VillageNumber) -> Difficulty {
   else   => Difficulty { strokes: 6, landmarks: 14, groves: 3, room: 5, hand: 6 }
 }
 
-// A test shows that the search never comes up empty.
-pub fn puzzle_for(number: VillageNumber) -> Puzzle {
+// Tests show that the searches never come up empty.
+pub fn puzzle_for(number: VillageNumber, party: Party = :one) -> Puzzle {
+  if party == :two {
+    return pairing.for_two(puzzle_for(number)) else panic("the village has no puzzle for two")
+  }
+
   if number == 1 { first_puzzle } else { search(number) else panic("the search found no village") }
 }
 
