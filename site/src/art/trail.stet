@@ -22,6 +22,9 @@ const polite_distance = 17
 // The point at which the traveler stops, to regard what's at the trail's end.
 pub fn polite_stop(trail: Trail) -> Int { max(trail.size - 1 - polite_distance, 0) }
 
+// A trail keeps this far outside a grove.
+pub const grove_margin = 10
+
 data Obstacle { center: Vector, radius: F64 }
 
 fn Obstacle.new(center: Vector, radius: F64) -> Obstacle { Obstacle { center, radius } }
@@ -31,7 +34,7 @@ pub fn trail_of(leg: Leg, village: Village, sheet: Sheet) -> Trail {
   (from, to) = (stance(sheet, leg.from), stance(sheet, leg.end()))
   if from == to { return [from] }
 
-  groves = village.groves.map(it => Obstacle(sheet.place(it.center), F64(it.radius + 10)))
+  groves = village.groves.map(it => Obstacle(sheet.place(it.center), F64(it.radius + grove_margin)))
   obstacles = groves + village.landmarks.map(it => Obstacle(sheet.place(it.at) - Vector(0, 12), 60))
   for approaches in [usual_approaches, spare_approaches] {
     curves = fan(from, to, approaches).map(it => (cost(it, obstacles, sheet.size()), it))

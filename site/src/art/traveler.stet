@@ -4,7 +4,9 @@ import ./paint { Layer, daubs, lines, spots }
 import ./vector { Vector }
 
 // Whether a point is in the box that holds them, whichever way they face.
-pub fn may_cover(at: Vector) -> Bool { at.x.abs() <= 26.0 and -73.0 <= at.y <= 0.0 }
+pub fn may_cover(at: Vector, margin: Vector = Vector {}) -> Bool {
+  at.x.abs() <= 26.0 + margin.x and -73.0 - margin.y <= at.y <= margin.y
+}
 
 pub fn leg() -> List<Layer> { [daubs(:ink, "M 0 -18 L 0 -1 L 7 0", 5.5)] }
 

@@ -6,6 +6,9 @@ import ./village { Landmark, Leg, Village }
 // A card is one gesture of a hand, named by its position there.
 pub type Card = Int
 
+// Where there's a list with an item for each of them, it's in this order.
+pub type Role = traveler | friend
+
 // Where someone begins, and what's in their sketch.
 pub data Errand { start: Point, goal: Landmark }
 
