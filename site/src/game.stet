@@ -43,7 +43,7 @@ tested claim if @phase is :lost | :arrived {
 }
 
 // A walk ends on the cue that the paintings draw, and that's tested in every village.
-tested claim if @phase is :lost | :arrived { @cue == Cue.at_end(@legs) }
+tested claim if @phase is :lost | :arrived { @cue == Cue.at_end([@legs]) }
 
 fn requested_village() -> VillageNumber? {
   text = try router.query("village")
@@ -70,7 +70,7 @@ fn open(village: VillageNumber) {
   @walks = album.walks_in(village) else return resume_work()
   _ = @plan.arrange(@walks[@walks.size - 1])
   @legs = @plan.puzzle.village.walk(@plan.gestures())
-  @cue = Cue.at_end(@legs)
+  @cue = Cue.at_end([@legs])
   @phase = :arrived
 }
 
@@ -156,7 +156,7 @@ pub action settle() {
 task walk {
   run while @phase == :walking
 
-  for beat in beats(@legs) { await perform(beat) }
+  for beat in beats([@legs]) { await perform(beat) }
   settle()
   @walks.push(@plan.cards)
   if @plan.arrives() {

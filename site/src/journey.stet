@@ -17,31 +17,43 @@ pub data Beat { leg: Int, act: Act, seconds: F64 }
 const walking_speed = 190.0
 const step_seconds = 0.45
 
-pub fn beats(legs: [Leg]) -> List<Beat> {
+// There's a route for each traveler. Two share their beats, so each gesture waits for both.
+pub fn beats(routes: [List<Leg>]) -> List<Beat> {
+  (legs, is_alone) = (routes[0], routes.size == 1)
   var script: List<Beat> = [Beat { leg: 0, act: :bow, seconds: 1.0 }]
-  for leg, it in legs {
+  for leg in 0..legs.size {
+    turns = routes.map(it => it[leg])
     script.push(Beat { leg, act: :look, seconds: 1.4 })
-    if it.found is none {
+    if turns.all(it => it.found is none) {
       script.push(Beat { leg, act: :shrug, seconds: 1.2 })
       continue
     }
 
-    script.push(Beat { leg, act: :walk, seconds: distance(it.from, it.end()) / walking_speed })
+    script.push(Beat { leg, act: :walk, seconds: longest_leg(turns) / walking_speed })
     script.push(Beat { leg, act: :regard, seconds: 1.1 })
-    if leg + 1 < legs.size {
+    if is_alone and leg + 1 < legs.size {
       script.push(Beat { leg, act: :step_up, seconds: step_seconds })
     }
   }
 
-  if legs.last() is some(last) and last.found is none and legs.any(it => it.found is not none) {
+  if is_alone
+      and legs.last() is some(last)
+      and last.found is none
+      and legs.any(it => it.found is not none) {
     script.push(Beat { leg: legs.size - 1, act: :step_back, seconds: step_seconds })
   }
 
   script
 }
 
-pub fn Cue.at_end(legs: [Leg]) -> Cue {
-  last = beats(legs).last() else panic("every walk has a bow")
+pub fn longest_leg(legs: [Leg]) -> F64 {
+  var longest = 0.0
+  for leg in legs { longest = max(longest, distance(leg.from, leg.end())) }
+  longest
+}
+
+pub fn Cue.at_end(routes: [List<Leg>]) -> Cue {
+  last = beats(routes).last() else panic("every walk has a bow")
   Cue { leg: last.leg, act: last.act, part: 1.0 }
 }
 
@@ -78,7 +90,7 @@ pub fn trodden(trails: [Trail], cue: Cue) -> List<Trail> {
   trails[..cue.leg] + [current[..reached + 1]]
 }
 
-fn share(count: Int, part: F64) -> Int { (F64(count) * part).round().to_int_clamped(0, count) }
+pub fn share(count: Int, part: F64) -> Int { (F64(count) * part).round().to_int_clamped(0, count) }
 
 // A stride swings from -1 to 1, and a bow from 0 to 1.
 pub data Pose { at: Vector, faces_left: Bool = false, stride: F64 = 0.0, bow: F64 = 0.0 }
@@ -101,10 +113,15 @@ pub fn pose_at(trails: [Trail], cue: Cue) -> Pose {
   reached = trodden(trails, cue)[cue.leg].size - 1
   last = current.size - 1
   ahead = current[if cue.act == :regard { last } else { min(reached + 10, last) }]
+  pose_on(current, reached, ahead, cue)
+}
+
+// The pose of someone who has reached one of a trail's points, and has their eyes on `ahead`.
+pub fn pose_on(trail: Trail, reached: Int, ahead: Vector, cue: Cue) -> Pose {
   is_glancing_back = cue.act is :look | :shrug and 0.2 < cue.part < 0.55
   Pose {
-    at: current[reached],
-    faces_left: (ahead.x < current[reached].x) != is_glancing_back,
+    at: trail[reached],
+    faces_left: (ahead.x < trail[reached].x) != is_glancing_back,
     stride: if cue.act is :walk | :step_up { (F64(reached) * 0.5).sin() } else { 0.0 },
     bow: if cue.act is :bow | :regard { min(1.3 * (cue.part * pi).sin(), 1.0) } else { 0.0 },
   }

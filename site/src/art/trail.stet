@@ -29,9 +29,32 @@ data Obstacle { center: Vector, radius: F64 }
 
 fn Obstacle.new(center: Vector, radius: F64) -> Obstacle { Obstacle { center, radius } }
 
-// Tries a fan of curves, and takes the one that tramples least, of those that will do.
+// This is for a traveler who's alone, and has a polite stop on it.
 pub fn trail_of(leg: Leg, village: Village, sheet: Sheet) -> Trail {
   (from, to) = (stance(sheet, leg.from), stance(sheet, leg.end()))
+  best_trail(from, to, village, sheet, trail => not stops_on_a_stroke(trail, village, sheet))
+}
+
+// This is for one of two, who walks to its very end. That may be close to the sheet's edge.
+pub fn trail_between(from: Vector, to: Vector, village: Village, sheet: Sheet) -> Trail {
+  size = sheet.size()
+  best_trail(
+    from,
+    to,
+    village,
+    sheet,
+    trail => trail.all(at => 0.0 < at.x < size.x and at.y < size.y),
+  )
+}
+
+// Tries a fan of curves, and takes the one that tramples least, of those that will do.
+fn best_trail(
+  from: Vector,
+  to: Vector,
+  village: Village,
+  sheet: Sheet,
+  will_do: fn(Trail) -> Bool,
+) -> Trail {
   if from == to { return [from] }
 
   groves = village.groves.map(it => Obstacle(sheet.place(it.center), F64(it.radius + grove_margin)))
@@ -41,7 +64,7 @@ pub fn trail_of(leg: Leg, village: Village, sheet: Sheet) -> Trail {
     for (_, curve) in curves.sorted_by(it => it.0.to_int_clamped()) {
       trail = evenly_spaced(curve.map(at => outside(groves, at)))
       if enters_a_grove(trail, village, sheet) { continue }
-      if not stops_on_a_stroke(trail, village, sheet) { return trail }
+      if will_do(trail) { return trail }
     }
   }
 

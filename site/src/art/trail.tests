@@ -1,8 +1,10 @@
 import ../journey { Cue, Pose, pose_at }
 import ../rules/model { viewpoints }
+import ../rules/puzzle { Role }
 import ../rules/seeding { last_village, puzzle_for }
 import ../rules/things { Stroke, marks }
 import ./question
+import ./seating { Seating }
 import ./strokes
 
 const spines = Stroke.all.map(stroke => brush.lines_of(strokes.spine(stroke))[0])
@@ -59,7 +61,7 @@ fn expect_polite_endings(leg: Leg, trail: Trail, village: Village, sheet: Sheet)
   var legs: List<Leg> = [leg], trails: List<Trail> = [trail]
   unseen = Stroke.all.first_where(stroke => village.pick(leg.end(), stroke) is none)
   for shrugs in 0..=2 {
-    pose = pose_at(trails, Cue.at_end(legs))
+    pose = pose_at(trails, Cue.at_end([legs]))
     expect_a_clear_view(pose, shrugs > 0, village, sheet)
     expect (sheet.place(leg.end()) + Vector(0, 48) - pose.at).length() < 90.0
     expect pose.faces_left == (sheet.place(leg.end()).x < pose.at.x)
@@ -82,6 +84,25 @@ test "every trail in every village is a clear path, and every walk ends with a p
         expect_a_clear_path(trail, village, sheet)
         if leg.found is not none or from == village.start {
           expect_polite_endings(leg, trail, village, sheet)
+        }
+      }
+    }
+  }
+}
+
+test "each of two travelers has a clear path from spot to spot, for every choice in every village" {
+  set_time_limit(900s)
+  village = puzzle_for(each(1..=last_village)).village
+  for sheet in Sheet.all {
+    spots = Seating(village, sheet)
+    for from in viewpoints(village) {
+      for found in Set.of(Stroke.all.filter_map(stroke => village.pick(from, stroke))) {
+        for role in Role.all {
+          if role == :friend and from == village.start { continue }
+          (here, there) = (spots.feet(role, from), spots.feet(role, found.at))
+          trail = trail_between(here, there, village, sheet)
+          expect trail.first() == here and trail.last() == there
+          expect_a_clear_path(trail, village, sheet)
         }
       }
     }

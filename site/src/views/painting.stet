@@ -45,7 +45,7 @@ pub view Painting(
   />
   if @is_finished {
     <Traveler
-      pose={pose_at(@route.map(leg => trail_of(leg, @village, sheet)), Cue.at_end(@route))}
+      pose={pose_at(@route.map(leg => trail_of(leg, @village, sheet)), Cue.at_end([@route]))}
     />
     <Inscription number={number} route={@route}/>
   }
@@ -55,7 +55,7 @@ fn things_found(legs: [Leg]) -> List<Thing> { legs.filter_map(leg => leg.found?.
 
 // The footprints go as far as the traveler did, which after a last find is a little short of it.
 fn walked(village: Village, sheet: Sheet, legs: [Leg]) -> List<Trail> {
-  trodden(legs.map(leg => trail_of(leg, village, sheet)), Cue.at_end(legs))
+  trodden(legs.map(leg => trail_of(leg, village, sheet)), Cue.at_end([legs]))
 }
 
 view OldWalk(village: Village, sheet: Sheet, legs: [Leg]) {

@@ -23,7 +23,7 @@ pub view Stage(sheet: Sheet) {
   live question_place = if game.legs.is_empty() {
     Vector {}
   } else {
-    question.place(pose_at(@trails, Cue.at_end(game.legs)).at, @village, sheet)
+    question.place(pose_at(@trails, Cue.at_end([game.legs])).at, @village, sheet)
   }
 
   if game.cue.act is :look | :walk {
