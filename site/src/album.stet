@@ -4,7 +4,7 @@ import json { Json, RawJson }
 import storage
 import ./rules/plan { Plan }
 import ./rules/puzzle { Card }
-import ./rules/seeding { VillageNumber, last_village, puzzle_for }
+import ./rules/seeding { Party, PuzzleId, VillageNumber, last_village }
 
 data Entry { village: VillageNumber, walks: List<List<Card>> }
 Entry is Json
@@ -40,33 +40,50 @@ fn write_album(album: Album) -> Text {
   })
 }
 
-live saved = storage.slot("album", Album {}, from_text: read_album, to_text: write_album)
+// The paintings for two have a key of their own, so that no save of the others can reach them, even
+// from a tab with an older version of the page.
+live for_one = storage.slot("album", Album {}, from_text: read_album, to_text: write_album)
+live for_two = storage.slot("album-two", Album {}, from_text: read_album, to_text: write_album)
 
-pub live villages: List<VillageNumber> = @saved.value.entries.map(it => it.village).sorted()
+fn entries_for(party: Party) -> List<Entry> {
+  if party == :one { @for_one.value.entries } else { @for_two.value.entries }
+}
+
+pub live painted: List<PuzzleId> = Party.all
+  .flat_map(party => entries_for(party).map(it => PuzzleId { village: it.village, party }))
+  .sorted_by(it => it.village)
 
 // Returns false if the browser wouldn't save it.
-pub fn keep(village: VillageNumber, walks: [List<Card>]) -> Bool {
-  // This replaces the village's last painting, so it has to be one that will open.
-  require is_painting(village, walks)
+pub fn keep(id: PuzzleId, walks: [List<Card>]) -> Bool {
+  // This replaces the puzzle's last painting, so it has to be one that will open.
+  require is_painting(id, walks)
 
-  entry = Entry { village, walks }
-  @saved.change(album => {
-    album.entries.retain(it => it.village != entry.village)
-    album.entries.push(copy entry)
-  })
-
-  not @saved.has_failed
+  entry = Entry { village: id.village, walks }
+  if id.party == :one {
+    @for_one.change(album => album.put(entry))
+    not @for_one.has_failed
+  } else {
+    @for_two.change(album => album.put(entry))
+    not @for_two.has_failed
+  }
 }
 
-// The rows that were tried in a finished village, of which the last arrived. What's saved may have
+fn Album.put(edit self, entry: Entry) {
+  @entries.retain(it => it.village != entry.village)
+  @entries.push(entry)
+}
+
+// The rows that were tried in a finished puzzle, of which the last arrived. What's saved may have
 // been edited, or be from a version with other villages, so it's checked against the rules.
-pub fn walks_in(village: VillageNumber) -> List<List<Card>>? {
-  entry = try @saved.value.entries.first_where(it => it.village == village)
-  if is_painting(village, entry.walks) { entry.walks } else { none }
+pub fn walks_in(id: PuzzleId) -> List<List<Card>>? {
+  entry = try entries_for(id.party).first_where(it => it.village == id.village)
+  if is_painting(id, entry.walks) { entry.walks } else { none }
 }
 
-fn is_painting(village: VillageNumber, walks: [List<Card>]) -> Bool {
-  var replay = Plan(puzzle_for(village))
+fn is_painting(id: PuzzleId, walks: [List<Card>]) -> Bool {
+  claim if result { walks.last() is some(row) and id.puzzle().is_way(row) }
+
+  var replay = Plan(id.puzzle())
   for row in walks {
     if row.is_empty() or not replay.arrange(row) { return false }
   }
@@ -74,10 +91,10 @@ fn is_painting(village: VillageNumber, walks: [List<Card>]) -> Bool {
   replay.arrives()
 }
 
-pub fn first_unfinished() -> VillageNumber {
+pub fn first_unfinished(party: Party) -> PuzzleId {
   for village in 1..last_village {
-    if not @villages.has(village) { return village }
+    if not @painted.has(PuzzleId { village, party }) { return PuzzleId { village, party } }
   }
 
-  last_village
+  PuzzleId { village: last_village, party }
 }

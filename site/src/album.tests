@@ -1,5 +1,5 @@
 import test_tabs { css, open_tab, wait }
-import ./playing { direct, headline, mime, row }
+import ./playing { direct, headline, mime, row, send }
 
 with test_tabs
 
@@ -123,4 +123,22 @@ test "an entry that can't be read hides no other, and is still there after a sav
   tab.store(:local, "album", before + "]}")
   direct(tab, [0, 1])
   expect tab.stored(:local, "album") == before + `,{"village":1,"walks":[[0,1]]}]}`
+}
+
+test "a village's two paintings are saved apart, and painting one again leaves the other" {
+  set_time_limit(120s)
+  tab = open_tab("/?village=3")
+  send(tab, "laa")
+  tab.visit("/?village=3&travelers=2")
+  expect row(tab) == []
+  send(tab, "aal")
+  pair = `{"entries":[{"village":3,"walks":[[0,1,2]]}]}`
+  expect tab.stored(:local, "album") == `{"entries":[{"village":3,"walks":[[2,0,1]]}]}`
+  expect tab.stored(:local, "album-two") == pair
+
+  tab.back()
+  tab.click("Paint it again")
+  send(tab, "oaa")
+  expect tab.stored(:local, "album") == `{"entries":[{"village":3,"walks":[[3,0,1]]}]}`
+  expect tab.stored(:local, "album-two") == pair
 }

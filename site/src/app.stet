@@ -19,8 +19,8 @@ view Page() {
   <main class="game light" on.keydown={keys.press(event)}>
     <Signpost/>
     <Sketch/>
-    <div class="easel"><Scene key={game.number}/></div>
-    <Tray key={game.number}/>
+    <div class="easel"><Scene key={game.id}/></div>
+    <Tray key={game.id}/>
     <Diary/>
     <Tooltips/>
   </main>

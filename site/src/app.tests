@@ -17,6 +17,22 @@ test "the address chooses the village, and a bad one gets the first" {
   }
 }
 
+test "only travelers=2 means two, and the arrows keep the number" {
+  tab = open_tab("/?travelers=2")
+  expect tab.address() == "/?village=1&travelers=2"
+  tab.visit("/?village=12&travelers=2")
+  expect tab.is_visible("0 of 4")
+  tab.click("Previous village")
+  expect tab.address() == "/?village=11&travelers=2"
+  for other in ["1", "3", "02", "%2B2", "2.0", "two", ""] {
+    tab.visit("/?village=12&travelers={other}")
+    expect tab.is_visible("0 of 5")
+  }
+
+  tab.click("Next village")
+  expect tab.address() == "/?village=13"
+}
+
 test "a phone gets a tall sheet, with the longest row and its button on the screen" {
   tab = open_tab("/?village=12")
   tab.resize(each(320, 390), 800)

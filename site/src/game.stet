@@ -1,10 +1,10 @@
-// The state of play in the village that's open.
+// The state of play in the puzzle that's open.
 import router
 import ./album
 import ./journey { Beat, Cue, beats }
 import ./rules/plan { Plan }
 import ./rules/puzzle { Card, gestures_of }
-import ./rules/seeding { VillageNumber, last_village, puzzle_for }
+import ./rules/seeding { Party, PuzzleId, VillageNumber, last_village }
 import ./rules/village { Leg }
 import ./rules/work { Work }
 import ./shelf
@@ -13,8 +13,8 @@ pub type Phase = planning | walking | lost | arrived
 
 const hurried_pace = 6.0
 
-pub var number: VillageNumber = requested_village() else album.first_unfinished()
-pub var plan = Plan(puzzle_for(@number))
+pub var id: PuzzleId = requested_puzzle() else album.first_unfinished(requested_party())
+pub var plan = Plan(@id.puzzle())
 pub var phase = Phase.planning
 
 // Every row that has been walked to its end here.
@@ -32,7 +32,7 @@ pub live legs_done: List<Leg> = @legs[..@cue.legs_done()]
 pub live can_arrange = @phase is :planning | :lost
 pub live is_settling = @phase is :lost | :arrived and settle.running
 pub live can_hint = @can_arrange and not @walks.is_empty()
-live has_painting = album.walks_in(@number) is not none
+live has_painting = album.walks_in(@id) is not none
 
 // The walk that's shown is the rules' own, for the row that's laid out.
 tested claim @phase == :planning or @legs == @plan.puzzle.village.walk(@plan.gestures())
@@ -45,29 +45,43 @@ tested claim if @phase is :lost | :arrived {
 // A walk ends on the cue that the paintings draw, and that's tested in every village.
 tested claim if @phase is :lost | :arrived { @cue == Cue.at_end([@legs]) }
 
-fn requested_village() -> VillageNumber? {
+fn requested_party() -> Party {
+  if router.query("travelers") == "2" { :two } else { :one }
+}
+
+fn requested_puzzle() -> PuzzleId? {
   text = try router.query("village")
-  VillageNumber.of(try text.to_int())
+  PuzzleId { village: try VillageNumber.of(try text.to_int()), party: requested_party() }
+}
+
+fn address_of(puzzle: PuzzleId) -> Href {
+  if puzzle.party == :one {
+    "?village={puzzle.village}"
+  } else {
+    "?village={puzzle.village}&travelers=2"
+  }
 }
 
 task follow_address {
   restart on router.url
 
-  match requested_village() {
-    some(village) => open(village)
-    none => router.replace("?village={album.first_unfinished()}")
+  match requested_puzzle() {
+    some(puzzle) => open(puzzle)
+    none => router.replace(address_of(album.first_unfinished(requested_party())))
   }
 }
 
-pub fn go_to(village: VillageNumber) {
-  if village == @number { open(village) } else { router.push("?village={village}") }
+pub fn go_to(puzzle: PuzzleId) {
+  if puzzle == @id { open(puzzle) } else { router.push(address_of(puzzle)) }
 }
 
-// A village that has been crossed opens on its finished painting, and any other as it was left.
-fn open(village: VillageNumber) {
-  @number = village
+pub fn go_to_village(village: VillageNumber) { go_to(PuzzleId { ..@id, village }) }
+
+// A puzzle that has been solved opens on its finished painting, and any other as it was left.
+fn open(puzzle: PuzzleId) {
+  @id = puzzle
   take_fresh_sheet()
-  @walks = album.walks_in(village) else return resume_work()
+  @walks = album.walks_in(puzzle) else return resume_work()
   _ = @plan.arrange(@walks[@walks.size - 1])
   @legs = @plan.puzzle.village.walk(@plan.gestures())
   @cue = Cue.at_end([@legs])
@@ -75,18 +89,18 @@ fn open(village: VillageNumber) {
 }
 
 fn resume_work() {
-  work = shelf.work_in(@number) else return
+  work = shelf.work_in(@id) else return
   @plan = work.resume(@plan.puzzle) else return
   @walks = work.tries
 }
 
 // Only a change calls this, so a tab that's just looking never undoes another's work.
 fn keep_work() {
-  if not @has_painting { shelf.keep(@number, Work.of(@plan, @walks)) }
+  if not @has_painting { shelf.keep(@id, Work.of(@plan, @walks)) }
 }
 
 pub fn take_fresh_sheet() {
-  @plan = Plan(puzzle_for(@number))
+  @plan = Plan(@id.puzzle())
   @walks = []
   @legs = []
   @cue = Cue {}
@@ -125,7 +139,7 @@ pub fn go_on() {
     :planning => send()
     :walking => hurry()
     :lost => arrange([])
-    :arrived => go_to(@number % last_village + 1)
+    :arrived => go_to_village(@id.village % last_village + 1)
   }
 }
 
@@ -162,7 +176,7 @@ task walk {
   if @plan.arrives() {
     @phase = :arrived
     @studied = none
-    if album.keep(@number, @walks) { shelf.keep(@number, none) }
+    if album.keep(@id, @walks) { shelf.keep(@id, none) }
   } else {
     @phase = :lost
     @studied = @legs.last()

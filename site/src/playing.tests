@@ -6,6 +6,17 @@ pub fn mime(tab: BrowserTab, cards: [Int]) {
   for card in cards { tab.click(css(".hand button:nth-child({card + 1})")) }
 }
 
+// Presses a key for each gesture, as in "aol" for arch, ring, line.
+pub fn spell(tab: BrowserTab, keys: Str) {
+  for key in keys.chars { tab.press("{key}") }
+}
+
+// Sends the row that these keys add to.
+pub fn send(tab: BrowserTab, keys: Str) {
+  spell(tab, keys)
+  direct(tab, [])
+}
+
 // An attribute of each of several siblings, or of something inside each.
 pub fn attributes(tab: BrowserTab, siblings: Str, name: Str, inside: Str = "") -> List<Text> {
   List.filled_by(

@@ -4,5 +4,6 @@ import ./game
 // Downloads the painting just as it's shown, as an SVG file.
 pub fn save_painting() {
   markup = XMLSerializer().serialize_to_string(document.element("svg#painting"))
-  Files.download(Files.from_bytes("village-{game.number}.svg", "image/svg+xml", markup.bytes))
+  name = "village-{game.id.village}{if game.id.party == :two { "-two" } else { "" }}.svg"
+  Files.download(Files.from_bytes(name, "image/svg+xml", markup.bytes))
 }

@@ -1,7 +1,7 @@
 import json
 import random
 import test_tabs { BrowserTab, css, open_tab, wait }
-import ./playing { direct, headline, mime, row }
+import ./playing { direct, headline, mime, row, spell }
 import ./rules/plan { Plan }
 import ./rules/puzzle { Card }
 import ./rules/seeding { VillageNumber, puzzle_for }
@@ -140,6 +140,24 @@ test "walks that end at once in three tabs each keep their own village's work or
   expect tabs.map(tab => tab.count(css(".road"))) == [2, 0, 0]
   expect tabs.map(tab => (row(tab).size, tab.is_visible("Hint")))
     == [(2, false), (1, true), (1, true)]
+}
+
+test "each of a village's two puzzles has its own work, which damage to the other's can't reach" {
+  tab = open_tab("/?village=30")
+  spell(tab, "o")
+  tab.visit("/?village=30&travelers=2")
+  expect row(tab) == []
+  spell(tab, "pa")
+  tab.reload()
+  expect row(tab) == ["peak", "arch"]
+    and tab.stored_keys(:local).sorted() == ["work-two/30", "work/30"]
+
+  // The work for one follows a way that doesn't bring both.
+  tab.store(:local, "work-two/30", tab.stored(:local, "work/30"))
+  tab.reload()
+  expect row(tab) == []
+  tab.visit("/?village=30")
+  expect row(tab) == ["ring"]
 }
 
 // The model has a sheet open in each of two tabs, in village 2 or 3, and puts whole sheets away.

@@ -14,6 +14,9 @@ pub type VillageNumber = Int where 1 <= it <= last_village
 
 // Every village has a puzzle for one traveler, and another for two.
 pub type Party = one | two
+pub data PuzzleId { village: VillageNumber, party: Party = :one }
+
+pub fn PuzzleId.puzzle(self) -> Puzzle { puzzle_for(@village, party: @party) }
 
 data Difficulty { strokes: Int, landmarks: Int, groves: Int, room: Int, hand: Int }
 

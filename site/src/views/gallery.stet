@@ -4,15 +4,15 @@ import widgets/dialog { Dialog }
 import ../album
 import ../art/sheet { Sheet }
 import ../game
-import ../rules/seeding { VillageNumber, puzzle_for }
+import ../rules/seeding { PuzzleId }
 import ./painting { Painting }
 
 // Each picture is a whole village, so only a few are drawn at once.
 const page_size = 6
 
 pub view Gallery(on.close) {
-  var page = (album.villages.find(game.number) else max(album.villages.size - 1, 0)) / page_size
-  live page_count = album.villages.size.ceil_div(page_size)
+  var page = (album.painted.find(game.id) else max(album.painted.size - 1, 0)) / page_size
+  live page_count = album.painted.size.ceil_div(page_size)
 
   <Dialog class="gallery light" aria-label="Your album" on.close={on.close()}>
     <header>
@@ -21,15 +21,15 @@ pub view Gallery(on.close) {
         <Icon name={icons.x}/>
       </button>
     </header>
-    if album.villages.is_empty() {
+    if album.painted.is_empty() {
       <p>"There's nothing here yet. Each traveler who arrives leaves you a painting."</p>
     }
     <div class="pictures">
-      for i, village in album.villages if i / page_size == @page key village {
+      for i, id in album.painted if i / page_size == @page key id {
         <Picture
-          village={village}
+          id={id}
           on.choose={
-            game.go_to(village)
+            game.go_to(id)
             on.close()
           }
         />
@@ -45,18 +45,18 @@ pub view Gallery(on.close) {
   </Dialog>
 }
 
-view Picture(village: VillageNumber, on.choose) {
-  live puzzle = puzzle_for(village)
+view Picture(id: PuzzleId, on.choose) {
+  live puzzle = id.puzzle()
 
   <button class="plain picture" on.click={on.choose()}>
     <svg viewBox="0 0 {Sheet.wide.size().svg()}" aria-hidden="true">
       <Painting
-        number={village}
+        number={id.village}
         puzzle={@puzzle}
         sheet={:wide}
-        walks={album.walks_in(village) else []}
+        walks={album.walks_in(id) else []}
       />
     </svg>
-    <span>"{village}. To the {@puzzle.goal.thing.label}"</span>
+    <span>"{id.village}. To the {@puzzle.goal.thing.label}"</span>
   </button>
 }

@@ -24,7 +24,7 @@ pub view Scene() {
     <svg id="painting" viewBox="0 0 {@sheet.size().svg()}" role="group" aria-label="The village">
       <defs><Bleeding/><Haze/></defs>
       <Painting
-        number={game.number}
+        number={game.id.village}
         puzzle={game.plan.puzzle}
         sheet={@sheet}
         walks={game.walks}

@@ -16,18 +16,18 @@ pub view Signpost() {
         class="ghost icon small"
         aria-label="Previous village"
         data-tip="Previous village"
-        disabled={game.number == 1}
-        on.click={game.go_to(game.number - 1)}
+        disabled={game.id.village == 1}
+        on.click={game.go_to_village(game.id.village - 1)}
       >
         <Icon name={icons.chevron_left}/>
       </button>
-      <span class="place">"Village {game.number}"</span>
+      <span class="place">"Village {game.id.village}"</span>
       <button
         class="ghost icon small"
         aria-label="Next village"
         data-tip="Next village"
-        disabled={game.number == last_village}
-        on.click={game.go_to(game.number + 1)}
+        disabled={game.id.village == last_village}
+        on.click={game.go_to_village(game.id.village + 1)}
       >
         <Icon name={icons.chevron_right}/>
       </button>

@@ -50,7 +50,7 @@ fn next_step() -> Str {
     :planning => "Send them off"
     :walking => if game.cue.act == :bow { "They bow…" } else { "Hurry them along" }
     :lost => "Start over"
-    :arrived => if game.number == last_village {
+    :arrived => if game.id.village == last_village {
       "Back to the first village"
     } else {
       "On to the next village"
