@@ -9,6 +9,7 @@
   --faded-ink: #655e55;
   --rule: #cbc2b0;
   --vermilion: #c63d24;
+  --indigo: #46709c;
   --lift: 0 1px 2px #3a2c1426, 0 4px 14px #3a2c1414;
   --radius: 4px;
   --font-size: 16px;

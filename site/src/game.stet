@@ -3,13 +3,16 @@ import router
 import ./album
 import ./journey { Beat, Cue, beats }
 import ./rules/plan { Plan }
-import ./rules/puzzle { Card, gestures_of }
+import ./rules/puzzle { Card, Role }
 import ./rules/seeding { Party, PuzzleId, VillageNumber, last_village }
-import ./rules/village { Leg }
+import ./rules/village { Landmark, Leg }
 import ./rules/work { Work }
 import ./shelf
 
 pub type Phase = planning | walking | lost | arrived
+
+// What one of the travelers made of one gesture.
+pub data Turn { role: Role, leg: Leg }
 
 const hurried_pace = 6.0
 
@@ -20,30 +23,42 @@ pub var phase = Phase.planning
 // Every row that has been walked to its end here.
 pub var walks: List<List<Card>> = []
 
-// The latest walk, and how far through it the traveler is.
-pub var legs: List<Leg> = []
+// Each traveler's route in the latest walk, and how far through it they are.
+pub var routes: List<List<Leg>> = @plan.puzzle.routes([])
 pub var cue = Cue {}
 var pace = 1.0
 
 // The turn that the player is looking into.
-pub var studied: Leg? = none
+pub var studied: Turn? = none
 
-pub live legs_done: List<Leg> = @legs[..@cue.legs_done()]
+pub live has_story = not @routes[0].is_empty()
+pub live turns_done: List<Turn> = List.filled_by(@cue.legs_done(), turns_at).flat_map(it => it)
 pub live can_arrange = @phase is :planning | :lost
 pub live is_settling = @phase is :lost | :arrived and settle.running
 pub live can_hint = @can_arrange and not @walks.is_empty()
 live has_painting = album.walks_in(@id) is not none
 
 // The walk that's shown is the rules' own, for the row that's laid out.
-tested claim @phase == :planning or @legs == @plan.puzzle.village.walk(@plan.gestures())
+tested claim @phase == :planning or @routes == @plan.puzzle.routes(@plan.gestures())
 
-// A traveler is never thanked in the wrong place, or left lost in the right one.
+// Nobody is thanked while anyone's in the wrong place, or left lost when all are in the right ones.
 tested claim if @phase is :lost | :arrived {
-  (@phase == :arrived) == (@legs.last()?.end() == @plan.puzzle.goal.at)
+  (@phase == :arrived)
+    == (last_turns().map(it => it.leg.end()) == @plan.puzzle.errands().map(it => it.goal.at))
 }
 
 // A walk ends on the cue that the paintings draw, and that's tested in every village.
-tested claim if @phase is :lost | :arrived { @cue == Cue.at_end([@legs]) }
+tested claim if @phase is :lost | :arrived { @cue == Cue.at_end(@routes) }
+
+pub fn turns_at(gesture: Int) -> List<Turn> {
+  List.filled_by(@routes.size, who => Turn { role: Role.all[who], leg: @routes[who][gesture] })
+}
+
+pub fn last_turns() -> List<Turn> { turns_at(@routes[0].size - 1) }
+
+pub fn goal_of(role: Role) -> Landmark { @plan.puzzle.errands()[Int(role)].goal }
+
+pub fn is_at_goal(turn: Turn) -> Bool { turn.leg.end() == goal_of(turn.role).at }
 
 fn requested_party() -> Party {
   if router.query("travelers") == "2" { :two } else { :one }
@@ -83,8 +98,8 @@ fn open(puzzle: PuzzleId) {
   take_fresh_sheet()
   @walks = album.walks_in(puzzle) else return resume_work()
   _ = @plan.arrange(@walks[@walks.size - 1])
-  @legs = @plan.puzzle.village.walk(@plan.gestures())
-  @cue = Cue.at_end([@legs])
+  @routes = @plan.puzzle.routes(@plan.gestures())
+  @cue = Cue.at_end(@routes)
   @phase = :arrived
 }
 
@@ -102,7 +117,7 @@ fn keep_work() {
 pub fn take_fresh_sheet() {
   @plan = Plan(@id.puzzle())
   @walks = []
-  @legs = []
+  @routes = @plan.puzzle.routes([])
   @cue = Cue {}
   call_back()
 }
@@ -119,7 +134,7 @@ fn call_back() {
   @studied = none
 }
 
-pub fn study(leg: Leg?) { @studied = leg }
+pub fn study(turn: Turn?) { @studied = turn }
 
 pub fn add(card: Card) { arrange(@plan.cards + [card]) }
 
@@ -145,7 +160,7 @@ pub fn go_on() {
 
 fn send() {
   if @phase != :planning or @plan.cards.is_empty() { return }
-  @legs = @plan.puzzle.village.walk(@plan.gestures())
+  @routes = @plan.puzzle.routes(@plan.gestures())
   @cue = Cue {}
   @pace = 1.0
   @studied = none
@@ -170,7 +185,7 @@ pub action settle() {
 task walk {
   run while @phase == :walking
 
-  for beat in beats([@legs]) { await perform(beat) }
+  for beat in beats(@routes) { await perform(beat) }
   settle()
   @walks.push(@plan.cards)
   if @plan.arrives() {
@@ -179,7 +194,7 @@ task walk {
     if album.keep(@id, @walks) { shelf.keep(@id, none) }
   } else {
     @phase = :lost
-    @studied = @legs.last()
+    @studied = last_turns().first_where(it => not is_at_goal(it))
     keep_work()
   }
 }

@@ -1,5 +1,5 @@
 // What the page tests share.
-import test_tabs { BrowserTab, becomes_true, css, wait }
+import test_tabs { BoundingBox, BrowserTab, becomes_true, css, wait }
 
 // Presses these cards of the hand, counting from 0.
 pub fn mime(tab: BrowserTab, cards: [Int]) {
@@ -41,6 +41,20 @@ pub fn direct(tab: BrowserTab, cards: [Int]) {
 }
 
 pub fn headline(tab: BrowserTab) -> Text { tab.texts(css(".headline")).join("") }
+
+// The thing that each traveler is drawn nearest to.
+pub fn places(tab: BrowserTab) -> List<Text> {
+  things = tab.bounding_boxes(css(".landmark"))
+  tab.bounding_boxes(css(".traveler")).filter_map(figure => {
+    gaps = things.map(it => gap_between(it, figure))
+    nearest = try gaps.find(try gaps.min())
+    tab.attribute(css(":nth-child({nearest + 1} of .landmark)"), "data-thing")
+  })
+}
+
+fn gap_between(a: BoundingBox, b: BoundingBox) -> Int {
+  (a.x - b.x + (a.width - b.width) / 2.0).hypot(a.y - b.y + (a.height - b.height) / 2.0).to_int_clamped()
+}
 
 // How far the traveler's feet are from a point on the sheet.
 pub fn distance_to(tab: BrowserTab, x: F64, y: F64) -> F64 {

@@ -1,13 +1,14 @@
 // What's added to a painting when the traveler arrives.
 import math { tau }
 import random
+import ../rules/puzzle { Role }
 import ./brush { dab }
-import ./paint { Layer, lines, spots, wash }
+import ./paint { Layer, Pigment, lines, spots, wash }
 import ./trail { Trail, footprints }
 import ./vector { Vector }
 
 // One leg's footprints spread into a single broad stroke, with petals fallen along it.
-pub fn road(trail: Trail) -> List<Layer> {
+pub fn road(trail: Trail, role: Role) -> List<Layer> {
   var rng = random.new(trail.size)
   var petals = "", spatter = ""
   for at in trail {
@@ -20,11 +21,12 @@ pub fn road(trail: Trail) -> List<Layer> {
     }
   }
 
+  pigment = Pigment.of_prints(role)
   [
     wash(:indigo, brush.dry(trail, 66, load: 0.6), 0.12),
-    spots(:ink, brush.dry(trail, 40, load: 0.4), 0.12),
-    spots(:ink, brush.dry(trail, 31, load: 0.2), 0.22),
-    spots(:ink, footprints(trail) + spatter, 0.8),
+    spots(pigment, brush.dry(trail, 40, load: 0.4), 0.12),
+    spots(pigment, brush.dry(trail, 31, load: 0.2), 0.22),
+    spots(pigment, footprints(trail, role) + spatter, 0.8),
     spots(:vermilion, petals, 0.5),
   ]
 }

@@ -1,4 +1,5 @@
 // A drawing is a list of layers, each in one pigment.
+import ../rules/puzzle { Role }
 import ./brush
 
 // A pigment's gray is the thinned ink that stands in for it in a drawing with no color.
@@ -11,6 +12,10 @@ pub table Pigment | color: Literal | gray: Literal {
   moss            | "#6f9150"      | "#959c8e"
   jade            | "#3c7566"      | "#75827e"
   indigo          | "#46709c"      | "#838c97"
+}
+
+pub fn Pigment.of_prints(role: Role) -> Pigment {
+  if role == :traveler { :ink } else { :indigo }
 }
 
 // A wash bleeds into the paper, and any other layer keeps its edge.

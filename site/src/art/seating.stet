@@ -78,13 +78,16 @@ fn spots_beside(
     .flat_map(
       it => marks(it.thing).map(mark => strokes.points_of(mark).map(at => sheet.place(it.at) + at))
     )
-  var spots = List<(Int, Vector)>()
+  var spots = List<((Int, Bool), Vector)>()
   for offset in offsets {
     feet = stance(sheet, landmark.at) + offset
     if not is_open_ground(feet, village, sheet) { continue }
-    if not is_nearest(landmark, feet, village, sheet) { continue }
+    if not is_nearest(landmark, feet, 1.0, village, sheet) { continue }
+    is_between_two = not is_nearest(landmark, feet, 1.3, village, sheet)
     hidden = ink.map(line => (line.count(at => traveler.may_cover(at - feet)), line.size))
-    if hidden.all(it => it.0 * 6 <= it.1) { spots.push((hidden.sum(it => it.0), feet)) }
+    if hidden.all(it => it.0 * 6 <= it.1) {
+      spots.push(((hidden.sum(it => it.0), is_between_two), feet))
+    }
   }
 
   spots.sorted_by(it => it.0).map(it => it.1)
@@ -103,7 +106,9 @@ fn is_open_ground(feet: Vector, village: Village, sheet: Sheet) -> Bool {
 }
 
 // Someone who stood nearer to another thing would seem to be at that one.
-fn is_nearest(landmark: Landmark, feet: Vector, village: Village, sheet: Sheet) -> Bool {
+fn is_nearest(landmark: Landmark, feet: Vector, lead: F64, village: Village, sheet: Sheet) -> Bool {
   reach = (sheet.place(landmark.at) - waist(feet)).length()
-  village.landmarks.all(it => (sheet.place(it.at) - waist(feet)).length() >= reach)
+  village.landmarks.all(
+    it => it == landmark or (sheet.place(it.at) - waist(feet)).length() >= reach * lead
+  )
 }

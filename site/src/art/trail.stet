@@ -1,4 +1,5 @@
 // The paths that the traveler's feet take, and the marks that they leave.
+import ../rules/puzzle { Role }
 import ../rules/sight { Point }
 import ../rules/things { marks }
 import ../rules/village { Leg, Village }
@@ -8,7 +9,7 @@ import ./strokes
 import ./traveler
 import ./vector { Vector }
 
-// A trail's points are about this far apart, and there's a footprint at every third.
+// A trail's points are about this far apart, and the traveler treads on every third.
 pub const spacing = 5.0
 
 pub type Trail = List<Vector>
@@ -144,17 +145,28 @@ fn evenly_spaced(curve: [Vector]) -> Trail {
 }
 
 // The outlines of the prints, left foot and right in turn.
-pub fn footprints(trail: [Vector]) -> Text {
+pub fn footprints(trail: [Vector], role: Role) -> Text {
   var prints = List<Text>()
-  for i in 1..trail.size by 3 {
+  for i in 1..trail.size by (if role == :traveler { 3 } else { 5 }) {
     ahead = (trail[i] - trail[i - 1]).unit()
-    side = ahead.sideways()
-    heel = trail[i] + side * (if i % 2 == 0 { 3.8 } else { -3.8 }) - ahead * 5.0
-    toe = heel + ahead * 13.0
-    prints.push(
-      "M {heel.svg()} C {(toe + side * 8.5).svg()} {(toe - side * 8.5).svg()} {heel.svg()} Z"
-    )
+    middle = trail[i] + ahead.sideways() * (if i % 2 == 0 { 3.8 } else { -3.8 })
+    prints.push(if role == :traveler { sandal(middle, ahead) } else { clog(middle, ahead) })
   }
 
   prints.join(" ")
+}
+
+fn sandal(middle: Vector, ahead: Vector) -> Text {
+  (heel, side) = (middle - ahead * 5.0, ahead.sideways())
+  toe = heel + ahead * 13.0
+  "M {heel.svg()} C {(toe + side * 8.5).svg()} {(toe - side * 8.5).svg()} {heel.svg()} Z"
+}
+
+// The friend takes longer steps, in clogs that leave two bars across the trail.
+fn clog(middle: Vector, ahead: Vector) -> Text {
+  (along, across) = (ahead * 1.7, ahead.sideways() * 6.5)
+  [middle - ahead * 3.4, middle + ahead * 3.4]
+    .map(at => [at - along - across, at - along + across, at + along + across, at + along - across])
+    .map(corners => "M {corners.map(it => it.svg()).join(" ")} Z")
+    .join(" ")
 }

@@ -117,7 +117,12 @@ test "a trail goes round a grove whose middle its best curve crosses" {
 }
 
 test "footprints fall on each side in turn" {
-  prints = footprints(List.filled_by(6, i => Vector(5.0 * F64(i), 0)))
+  prints = footprints(List.filled_by(6, i => Vector(5.0 * F64(i), 0)), :traveler)
   expect prints
     == "M 0.0 -3.8 C 13.0 4.7 13.0 -12.3 0.0 -3.8 Z M 15.0 3.8 C 28.0 12.3 28.0 -4.7 15.0 3.8 Z"
+}
+
+test "the friend's prints are pairs of bars" {
+  expect footprints([Vector(0, 0), Vector(5, 0)], :friend)
+    == "M -0.1 -10.3 -0.1 2.7 3.3 2.7 3.3 -10.3 Z M 6.7 -10.3 6.7 2.7 10.1 2.7 10.1 -10.3 Z"
 }

@@ -1,4 +1,5 @@
-// The traveler faces right, with their feet at the origin.
+// The traveler and their friend each face right, with their feet at the origin.
+import ../rules/puzzle { Role }
 import ./brush { dab }
 import ./paint { Layer, daubs, lines, spots }
 import ./vector { Vector }
@@ -11,7 +12,26 @@ pub fn may_cover(at: Vector, margin: Vector = Vector {}) -> Bool {
 pub fn leg() -> List<Layer> { [daubs(:ink, "M 0 -18 L 0 -1 L 7 0", 5.5)] }
 
 // This moves, so it has no washes, which are slow to paint.
-pub fn body() -> List<Layer> {
+pub fn body(role: Role) -> List<Layer> {
+  if role == :traveler { with_hat_and_staff() } else { with_bun_and_bundle() }
+}
+
+fn with_bun_and_bundle() -> List<Layer> {
+  robe = "M -4 -47 Q -10 -38 -8 -30 L -17 -11 Q 1 -6 19 -11 L 10 -30 Q 13 -38 8 -47 Z"
+  [
+    daubs(:umber, "M 20 -35 L -22 -62", 3),
+    spots(:moss, dab(-17, -49, 8.5, 9), 1),
+    spots(:indigo, robe, 1),
+    spots(:paper, "M -8 -33 L 10 -33 L 11 -27 L -9 -27 Z", 0.9),
+    spots(:umber, dab(0, -68, 5, 5) + dab(2, -56, 9.5, 9), 1),
+    spots(:paper, dab(5, -53, 7, 7), 1),
+    spots(:ochre, dab(5, -53, 7, 7), 0.35),
+    spots(:ink, dab(8, -54, 1.1, 1.3)),
+    lines("M -9 -27 L -17 -11 Q 1 -6 19 -11 M 2 -43 Q 7 -33 17 -37 M -8 -72 L 9 -66", 2.2),
+  ]
+}
+
+fn with_hat_and_staff() -> List<Layer> {
   robe = "M -5 -50 Q -13 -34 -15 -12 Q 0 -7 13 -13 Q 11 -36 6 -50 Z"
   hat = "M -24 -57 Q -10 -70 1 -73 Q 13 -70 26 -59 Q 0 -54 -24 -57 Z"
   [

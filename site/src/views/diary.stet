@@ -6,19 +6,20 @@ import ./ink { Glyph }
 pub view Diary() {
   live puzzle = game.plan.puzzle
 
-  if game.legs.is_empty() {
+  if not game.has_story {
     <p class="advice">
       "Press a gesture to add it to your directions. Clumps of trees block the view, and a misunderstanding may be just what you need."
     </p>
   }
-  <ol class="diary" aria-label="What happened" aria-live="polite" follow={game.legs_done.size}>
-    for i, leg in game.legs_done key i {
+  <ol class="diary" aria-label="What happened" aria-live="polite" follow={game.turns_done.size}>
+    for i, turn in game.turns_done key i {
+      leg = turn.leg
       <li>
         <button
           class="plain entry"
-          class.studied={game.studied == leg}
-          on.click={game.study(leg)}
-          on.pointerenter={game.study(leg)}
+          class.studied={game.studied == turn}
+          on.click={game.study(turn)}
+          on.pointerenter={game.study(turn)}
           on.pointerleave={game.study(none)}
           on.blur={game.study(none)}
         >
@@ -26,7 +27,7 @@ pub view Diary() {
             <Glyph stroke={leg.stroke}/>
           </span>
           <span class="what">{reasons.what_happened(leg)}</span>
-          <span class="why">{reasons.why(@puzzle.village, leg, @puzzle.goal)}</span>
+          <span class="why">{reasons.why(@puzzle.village, leg, game.goal_of(turn.role))}</span>
         </button>
       </li>
     }

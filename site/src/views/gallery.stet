@@ -5,7 +5,7 @@ import ../album
 import ../art/sheet { Sheet }
 import ../game
 import ../rules/seeding { PuzzleId }
-import ./painting { Painting }
+import ./painting { Painting, title }
 
 // Each picture is a whole village, so only a few are drawn at once.
 const page_size = 6
@@ -57,6 +57,6 @@ view Picture(id: PuzzleId, on.choose) {
         walks={album.walks_in(id) else []}
       />
     </svg>
-    <span>"{id.village}. To the {@puzzle.goal.thing.label}"</span>
+    <span>"{id.village}{if id.party == :two { " for two" } else { "" }}. {title(@puzzle)}"</span>
   </button>
 }

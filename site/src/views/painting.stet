@@ -1,12 +1,13 @@
 // A village with its walks on it. The game, the album and a saved file all show this same view.
+import ../actors { cast }
 import ../art/finishing
 import ../art/paint { Pigment }
 import ../art/sheet { Sheet }
-import ../art/trail { Trail, footprints, trail_of }
-import ../journey { Cue, pose_at, trodden }
-import ../rules/puzzle { Card, Puzzle, gestures_of }
+import ../art/trail { footprints }
+import ../journey { Cue }
+import ../rules/puzzle { Card, Puzzle, Role, gestures_of }
 import ../rules/things { Thing }
-import ../rules/village { Leg, Village }
+import ../rules/village { Leg }
 import ./ink { Brushstroke, Layers }
 import ./landscape { Backdrop, Landmarks }
 import ./walker { Traveler }
@@ -23,73 +24,95 @@ pub view Painting(
   under_way: [Leg] = [],
 ) {
   live village = puzzle.village
-  live tries = walks.map(row => @village.walk(gestures_of(row, puzzle.hand)))
-  live route = @tries.last() else []
-  live is_finished = @route.last()?.end() == puzzle.goal.at
-  live visits = if @is_finished { @route } else { @tries.flat_map(legs => legs) + under_way }
+  live home = @village.landmarks.filter(it => it.at == puzzle.friend?.start).map(it => it.thing)
+  live tries = walks.map(row => puzzle.routes(gestures_of(row, puzzle.hand)))
+  live routes = @tries.last() else []
+  live is_finished = walks.last() is some(row) and puzzle.is_way(row)
+  live visits = if @is_finished {
+    @routes.flat_map(legs => legs)
+  } else {
+    @tries.flat_map(it => it.flat_map(legs => legs)) + under_way
+  }
 
   <Backdrop village={@village} sheet={sheet} seed={number} is_colored={@is_finished}/>
-  <g fill={Pigment.ink.color} fill-opacity="0.13">
-    for i, legs in @tries if i >= walks.size - walks_shown key i {
-      <OldWalk village={@village} sheet={sheet} legs={legs}/>
+  <g fill-opacity="0.13">
+    for i, tried in @tries if i >= walks.size - walks_shown key i {
+      <OldWalk puzzle={puzzle} sheet={sheet} routes={tried}/>
     }
   </g>
   if @is_finished {
-    <Road village={@village} sheet={sheet} route={@route}/>
+    <Road puzzle={puzzle} sheet={sheet} routes={@routes}/>
   }
   <Landmarks
     village={@village}
     sheet={sheet}
-    visited={things_found(@visits)}
+    visited={things_found(@visits) + @home}
     is_finished={@is_finished}
   />
   if @is_finished {
-    <Traveler
-      pose={pose_at(@route.map(leg => trail_of(leg, @village, sheet)), Cue.at_end([@route]))}
-    />
-    <Inscription number={number} route={@route}/>
+    for actor in cast(puzzle, @routes, sheet) {
+      <Traveler role={actor.role} pose={actor.pose(Cue.at_end(@routes))}/>
+    }
+    <Inscription number={number} puzzle={puzzle} routes={@routes}/>
   }
+}
+
+pub fn title(puzzle: Puzzle) -> Text {
+  "To the {puzzle.errands().map(it => it.goal.thing.label).join(" and the ")}"
 }
 
 fn things_found(legs: [Leg]) -> List<Thing> { legs.filter_map(leg => leg.found?.thing) }
 
 // The footprints go as far as the traveler did, which after a last find is a little short of it.
-fn walked(village: Village, sheet: Sheet, legs: [Leg]) -> List<Trail> {
-  trodden(legs.map(leg => trail_of(leg, village, sheet)), Cue.at_end([legs]))
+view OldWalk(puzzle: Puzzle, sheet: Sheet, routes: [List<Leg>]) {
+  for actor in cast(puzzle, routes, sheet) {
+    <path
+      class="old-walk"
+      fill={Pigment.of_prints(actor.role).color}
+      d={actor.trodden(Cue.at_end(routes)).map(it => footprints(it, actor.role)).join(" ")}
+    />
+  }
 }
 
-view OldWalk(village: Village, sheet: Sheet, legs: [Leg]) {
-  <path class="old-walk" d={walked(village, sheet, legs).map(it => footprints(it)).join(" ")}/>
-}
-
-view Road(village: Village, sheet: Sheet, route: [Leg]) {
+view Road(puzzle: Puzzle, sheet: Sheet, routes: [List<Leg>]) {
   <g class="dries">
     <g transform="translate({sheet.size().x - 70.0} 50)">
       <Layers layers={finishing.evening_sky()}/>
     </g>
-    for i, leg in route key i {
+    for i, leg in routes.flat_map(legs => legs) if leg.found is not none key i {
       <g transform="translate({sheet.place(leg.end()).svg()})">
         <Layers layers={finishing.glow()}/>
       </g>
     }
-    for i, it in walked(village, sheet, route) key i {
-      <g class="road"><Layers layers={finishing.road(it)}/></g>
+    for actor in cast(puzzle, routes, sheet) {
+      for i, it in actor.trodden(Cue.at_end(routes)) if it.size > 1 key i {
+        <g class="road" data-role={actor.role.name}>
+          <Layers layers={finishing.road(it, actor.role)}/>
+        </g>
+      }
     }
   </g>
 }
 
-view Inscription(number: Int, route: [Leg]) {
-  live names = things_found(route).map(thing => thing.label)
-
+view Inscription(number: Int, puzzle: Puzzle, routes: [List<Leg>]) {
   <g
     class="dries inscription"
     font-family="Iowan Old Style, Palatino Linotype, Palatino, Georgia, Liberation Serif, serif"
     font-style="italic"
     fill={Pigment.ink.color}
   >
-    <text x="94" y="53" font-size="32">"To the {@names[@names.size - 1]}"</text>
-    <text x="95" y="78" font-size="18">"by way of the {in_words(@names[..@names.size - 1])}"</text>
-    for i, leg in route key i {
+    if routes is [legs] {
+      <text x="94" y="53" font-size="32">{title(puzzle)}</text>
+      <text x="95" y="78" font-size="18">{by_way_of(legs)}</text>
+    } else {
+      <text x="94" y="48" font-size="28">{title(puzzle)}</text>
+      for who, legs in routes key who {
+        <text x="95" y={68 + 17 * who} font-size="15">
+          "the {Role.all[who].name} {by_way_of(legs)}"
+        </text>
+      }
+    }
+    for i, leg in routes[0] key i {
       <g transform="translate({109 + 36 * i} 106) scale(0.3)"><Brushstroke stroke={leg.stroke}/></g>
     }
     <g transform="translate(56 55) rotate(-3)">
@@ -105,6 +128,15 @@ view Inscription(number: Int, route: [Leg]) {
       </text>
     </g>
   </g>
+}
+
+fn by_way_of(legs: [Leg]) -> Text {
+  names = things_found(legs).map(thing => thing.label)
+  if names.size == 1 {
+    "straight there"
+  } else {
+    "by way of the {in_words(names[..names.size - 1])}"
+  }
 }
 
 fn in_words(names: [Str]) -> Text {

@@ -1,6 +1,6 @@
 import test_tabs { BrowserTab, css, open_tab, wait }
 import ../art/strokes
-import ../playing { attributes, direct, mime }
+import ../playing { attributes, direct, mime, send }
 import ../rules/seeding { puzzle_for }
 
 with test_tabs
@@ -72,4 +72,50 @@ test "every thing has just the strokes that mime it, in ink, over the rest of it
   }
 
   expect seen.size == Thing.all.size
+}
+
+test "an arrival for two makes one painting, with both trails and both goals" {
+  set_time_limit(120s)
+  tab = open_tab("/?village=12&travelers=2")
+  send(tab, "arro")
+  expect tab.texts(css(".inscription text"))[0] == "To the gong and the lantern"
+  for role in ["traveler", "friend"] {
+    expect tab.count(css("#painting .road[data-role={role}]")) == 4
+    expect tab.count(css("#painting .traveler[data-role={role}]")) == 1
+  }
+
+  tab.click("Save the painting")
+  expect tab.downloads().map(it => it.name) == ["village-12-two.svg"]
+  expect tab.downloads()[0].body.contains("To the gong and the lantern")
+  tab.click("On to the next village")
+  expect tab.address() == "/?village=13&travelers=2"
+}
+
+test "the inscription for two names each one's way, and a shrug leaves no road" {
+  set_time_limit(120s)
+  (number, keys, ways, roads) = each(
+    (1, "rl", ["by way of the kettle", "straight there"], 3),
+    (103, "orll", ["by way of the lantern, snake and heron", "by way of the waterwheel"], 6),
+  )
+  tab = open_tab("/?village={number}&travelers=2")
+  send(tab, keys)
+  expect tab.texts(css(".inscription text"))[1..3]
+    == ["the traveler {ways[0]}", "the friend {ways[1]}"]
+  expect tab.count(css(".road")) == roads
+}
+
+test "each of two leaves their own kind of footprints, wet and dry" {
+  tab = open_tab("/?village=3&travelers=2")
+  send(tab, "a")
+
+  // A sandal's print is a curve, and a clog's is straight bars.
+  for prints in [".old-walk:nth-child(1)", ".wet-prints[data-role=traveler] path"] {
+    expect (tab.attribute(css(prints), "d") else "").contains(" C ")
+  }
+
+  for prints in [".old-walk:nth-child(2)", ".wet-prints[data-role=friend] path"] {
+    expect tab.attribute(css(prints), "d") is some(outline)
+      and outline.has('Z')
+      and not outline.has('C')
+  }
 }

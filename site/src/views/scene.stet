@@ -28,7 +28,7 @@ pub view Scene() {
         puzzle={game.plan.puzzle}
         sheet={@sheet}
         walks={game.walks}
-        under_way={game.legs_done}
+        under_way={game.turns_done.map(it => it.leg)}
       />
     </svg>
     <svg viewBox="0 0 {@sheet.size().svg()}" aria-hidden="true"><Stage sheet={@sheet}/></svg>

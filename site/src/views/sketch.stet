@@ -27,7 +27,7 @@ fn headline() -> Text {
   match game.phase {
     :planning | :walking => "The traveler wants the {goal}."
     :arrived => "The {goal}, just like the sketch!"
-    :lost => match game.legs.filter_map(leg => leg.found).last() {
+    :lost => match game.routes[0].filter_map(leg => leg.found).last() {
       some(found) => "A fine {found.thing.label}, but not the {goal}."
       none => "They're no nearer to the {goal}."
     }

@@ -1,76 +1,107 @@
 // Everything that moves, drawn over the painting.
+import ../actors { Actor, cast }
+import ../art/paint { Pigment }
 import ../art/question
 import ../art/sheet { Sheet }
-import ../art/trail { footprints, stance, trail_of }
+import ../art/trail { footprints }
 import ../art/vector { Vector }
 import ../game
-import ../journey { Cue, Pose, pose_at, trodden }
+import ../journey { Cue }
 import ../rules/puzzle { Card }
 import ../rules/things { marks }
+import ../rules/village { Leg }
 import ./survey { Survey }
 import ./walker { AirStroke, Traveler, air_scale, in_the_air }
 
 pub view Stage(sheet: Sheet) {
   live village = game.plan.puzzle.village
-  live trails = game.legs.map(leg => trail_of(leg, @village, sheet))
-  live pose = if game.phase == :planning {
-    Pose { at: stance(sheet, @village.start) }
-  } else {
-    pose_at(@trails, game.cue)
-  }
+  live actors = cast(game.plan.puzzle, game.routes, sheet)
+  live poses =
+    @actors.map(it => if game.phase == :planning { it.waiting } else { it.pose(game.cue) })
 
   // The last shrug's mark stays up while the player thinks, so it's placed for where the walk ends.
-  live question_place = if game.legs.is_empty() {
-    Vector {}
+  // Two travelers come to rest after every gesture, and their marks are placed afresh each time.
+  live rest = if @actors.size == 1 {
+    Cue.at_end(game.routes)
   } else {
-    question.place(pose_at(@trails, Cue.at_end([game.legs])).at, @village, sheet)
+    Cue { leg: game.cue.leg, act: :regard }
+  }
+
+  live question_places = if game.has_story {
+    question.place_each(@actors.map(it => it.pose(@rest).at), @village, sheet)
+  } else {
+    []
   }
 
   if game.cue.act is :look | :walk {
-    <Survey
-      village={@village}
-      leg={game.legs[game.cue.leg]}
-      sheet={sheet}
-      part={game.cue.searched()}
-    />
-  } else if game.studied is some(leg) {
-    <Survey village={@village} leg={leg} sheet={sheet} part={1.0}/>
+    for actor in @actors {
+      <Survey
+        village={@village}
+        leg={actor.legs[game.cue.leg]}
+        sheet={sheet}
+        part={game.cue.searched()}
+        is_brief={@actors.size > 1}
+      />
+    }
+  } else if game.studied is some(turn) {
+    <Survey village={@village} leg={turn.leg} sheet={sheet} part={1.0}/>
   }
-  if game.phase != :planning {
-    <g class="wet-prints {game.phase.name}">
-      for i, walked in trodden(@trails, game.cue) key i { <path d={footprints(walked)}/> }
+  for actor in @actors if game.phase != :planning {
+    <g
+      class="wet-prints {game.phase.name}"
+      data-role={actor.role.name}
+      fill={Pigment.of_prints(actor.role).color}
+    >
+      for i, walked in actor.trodden(game.cue) key i { <path d={footprints(walked, actor.role)}/> }
     </g>
   }
 
   // Once they have arrived, they're part of the painting.
-  if game.phase != :arrived { <Traveler pose={@pose}/> }
-  <Air sheet={sheet} above={@pose.at}/>
-  if game.phase != :planning and game.cue.act is :shrug | :step_back {
-    mark = @pose.at + @question_place
-    <text class="puzzled" x={mark.x} y={mark.y + 14.0}>"?"</text>
+  for who, actor in @actors if game.phase != :arrived {
+    <Traveler role={actor.role} pose={@poses[who]}/>
+  }
+  for who, actor in @actors {
+    <Air actor={actor} sheet={sheet} above={@poses[who].at}/>
+    if game.phase is :walking | :lost and actor.is_puzzled(game.cue) {
+      mark = @poses[who].at + @question_places[who]
+      <text class="puzzled" data-role={actor.role.name} x={mark.x} y={mark.y + 14.0}>"?"</text>
+    }
   }
 }
 
-// The gestures that are still to be followed go along with the traveler.
-view Air(sheet: Sheet, above: Vector) {
+// The gestures that are still to be followed go along with the traveler. A friend has just the
+// next, and none before the walk, when it would hide the things that they're among.
+view Air(actor: Actor, sheet: Sheet, above: Vector) {
   live spent = if game.phase == :planning { 0 } else { game.cue.legs_done() }
-  live cards: List<Card> = game.plan.cards[@spent..]
+  live left: List<Card> = game.plan.cards[@spent..]
+  live cards: List<Card> = if actor.role == :traveler {
+    @left
+  } else {
+    @left.first_items(if game.phase == :walking { 1 } else { 0 })
+  }
 
   <g class="air">
     for i, card in @cards key card {
       (at, scale) = flight(
+        actor.legs,
         sheet,
         in_the_air(sheet, above, i, @cards.size),
         if i == 0 { game.cue.recognized() } else { 0.0 },
       )
-      <AirStroke stroke={game.plan.puzzle.hand[card]} card={card} at={at} scale={scale}/>
+      <AirStroke
+        stroke={game.plan.puzzle.hand[card]}
+        role={actor.role}
+        card={card}
+        at={at}
+        scale={scale}
+      />
     }
   </g>
 }
 
 // The stroke that's being followed flies over to its twin in the landmark, and covers it exactly.
-fn flight(sheet: Sheet, from: Vector, part: F64) -> (Vector, F64) {
-  leg = game.legs.get(game.cue.leg) else return (from, air_scale)
+fn flight(legs: [Leg], sheet: Sheet, from: Vector, part: F64) -> (Vector, F64) {
+  leg = legs.get(game.cue.leg) else return (from, air_scale)
   found = leg.found else return (from, air_scale)
   twin = marks(found.thing).first_where(it => it.stroke == leg.stroke)
     else panic("the traveler picked something that doesn't match")

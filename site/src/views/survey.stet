@@ -8,18 +8,19 @@ import ../rules/village { Leg, Village }
 // This reaches past every corner of the sheet.
 const horizon = 1400.0
 
-pub view Survey(village: Village, leg: Leg, sheet: Sheet, part: F64) {
+// Two whole diagrams at once would be a tangle, so a brief one has only its circle.
+pub view Survey(village: Village, leg: Leg, sheet: Sheet, part: F64, is_brief: Bool = false) {
   live eye = sheet.place(leg.from)
   live reach = if leg.found is none { horizon } else { distance(leg.from, leg.end()) }
 
   <g class="survey">
     <g class="shadows">
-      for i, grove in village.groves key i {
+      for i, grove in village.groves if not is_brief key i {
         <path d={shadow(@eye, sheet.place(grove.center), F64(grove.radius))}/>
       }
     </g>
     <circle class="reach" cx={@eye.x} cy={@eye.y} r={(@reach * part).round()}/>
-    for candidate in candidates(village, leg) key candidate.landmark.thing {
+    for candidate in candidates(village, leg) if not is_brief key candidate.landmark.thing {
       <SightLine eye={@eye} target={sheet.place(candidate.landmark.at)} candidate={candidate}/>
     }
   </g>

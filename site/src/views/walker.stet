@@ -1,14 +1,15 @@
-// The traveler, and the strokes that hang in the air above them.
+// The travelers, and the strokes that hang in the air above them.
 import ../art/sheet { Sheet }
 import ../art/strokes
 import ../art/traveler
 import ../art/vector { Vector }
 import ../journey { Pose }
+import ../rules/puzzle { Role }
 import ../rules/things { Stroke }
 import ./ink { Brushstroke, Layers }
 
-pub view Traveler(pose: Pose) {
-  <g class="traveler" transform="translate({pose.at.svg()})">
+pub view Traveler(role: Role, pose: Pose) {
+  <g class="traveler" data-role={role.name} transform="translate({pose.at.svg()})">
     <g transform="scale({if pose.faces_left { -1 } else { 1 }} 1)">
       for i, swing in [26.0, -26.0] key i {
         <g transform="translate({swing / 8.0} 0) rotate({swing * pose.stride} 0 -20)">
@@ -16,7 +17,7 @@ pub view Traveler(pose: Pose) {
         </g>
       }
       <g transform="translate(0 {-2.0 * pose.stride.abs()}) rotate({32.0 * pose.bow} 0 -16)">
-        <Layers layers={traveler.body()}/>
+        <Layers layers={traveler.body(role)}/>
       </g>
     </g>
   </g>
@@ -33,11 +34,18 @@ pub fn in_the_air(sheet: Sheet, at: Vector, index: Int, count: Int) -> Vector {
 }
 
 // A mask follows the hand along the stroke, so that it seems to be painted.
-pub view AirStroke(stroke: Stroke, card: Int, at: Vector, scale: F64) {
+pub view AirStroke(stroke: Stroke, role: Role, card: Int, at: Vector, scale: F64) {
   <g transform="translate({at.svg()}) scale({scale})">
-    <mask id="hand-{card}" maskUnits="userSpaceOnUse" x="-60" y="-60" width="120" height="120">
+    <mask
+      id="hand-{Int(role)}-{card}"
+      maskUnits="userSpaceOnUse"
+      x="-60"
+      y="-60"
+      width="120"
+      height="120"
+    >
       <path class="hand-path" d={strokes.spine(stroke)} pathLength="1"/>
     </mask>
-    <g class="floating" mask="url(#hand-{card})"><Brushstroke stroke={stroke}/></g>
+    <g class="floating" mask="url(#hand-{Int(role)}-{card})"><Brushstroke stroke={stroke}/></g>
   </g>
 }

@@ -1,5 +1,5 @@
-import test_tabs { BoundingBox, BrowserTab, css, open_tab }
-import ../playing { direct, headline }
+import test_tabs { BoundingBox, BrowserTab, css, open_tab, wait }
+import ../playing { direct, headline, places, send, spell }
 
 with test_tabs
 
@@ -52,4 +52,51 @@ test "a traveler who shrugs at the snail leaves its curl in view, on either shee
   direct(tab, [5, 4])
   expect headline(tab) == "A fine snail, but not the cat." and tab.count(css(".puzzled")) == 1
   expect shows(tab, "snail", "curl")
+}
+
+test "two who reach the cat rest clear of each other and of its strokes, on either sheet" {
+  tab = open_tab("/?village=30&travelers=2")
+  (width, height) = each((1280, 800), (390, 664))
+  tab.resize(width, height)
+  expect places(tab)[1] == "pine" and shows(tab, "pine", "line")
+  send(tab, "a")
+  expect places(tab) == ["cat", "cat"] and shows(tab, "cat", "arch") and shows(tab, "cat", "curl")
+  both = tab.bounding_boxes(css(".traveler"))
+  expect not both[0].overlaps(both[1])
+}
+
+test "one may shrug while the other walks, and the mark goes once they have both arrived" {
+  set_time_limit(120s)
+  tab = open_tab("/?village=103&travelers=2")
+  send(tab, "orl")
+  expect places(tab) == ["heron", "stream"]
+  expect tab.attribute(css(".puzzled"), "data-role") == "friend"
+  send(tab, "l")
+  expect places(tab) == ["scarecrow", "stream"] and tab.count(css(".puzzled")) == 0
+}
+
+test "both look for each gesture at once, from their own places" {
+  tab = open_tab("/?village=3&travelers=2")
+  tab.set_frame_rate(10)
+  spell(tab, "aal")
+  expect tab.count(css(".air .stroke")) == 3
+  tab.press("g")
+  wait(2s)
+  expect tab.count(css(".air .stroke")) == 4 and tab.count(css(".reach")) == 2
+}
+
+// Either figure has to fit the box that art/seating.tests takes it to be, whichever way it faces.
+test "the two have different outlines, and keep inside their boxes" {
+  tab = open_tab("/?village=3&travelers=2")
+  outlines = ["traveler", "friend"].map(
+    role => tab.attribute(
+      css(".traveler[data-role={role}] > g > g:last-child path:nth-child(2)"),
+      "d",
+    )
+  )
+  expect outlines[0] != outlines[1]
+  scale = tab.bounding_box(css("#painting")).width / 1000.0
+  for box in tab.bounding_boxes(css(".traveler")) {
+    expect box.width / scale <= 54.0 and box.height / scale <= 78.0
+  }
 }
