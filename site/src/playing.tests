@@ -53,7 +53,8 @@ pub fn places(tab: BrowserTab) -> List<Text> {
 }
 
 fn gap_between(a: BoundingBox, b: BoundingBox) -> Int {
-  (a.x - b.x + (a.width - b.width) / 2.0).hypot(a.y - b.y + (a.height - b.height) / 2.0).to_int_clamped()
+  (a.x - b.x + (a.width - b.width) / 2.0).hypot(a.y - b.y + (a.height - b.height) / 2.0)
+    .to_int_clamped()
 }
 
 // How far the traveler's feet are from a point on the sheet.

@@ -7,7 +7,10 @@ import ./village { Landmark, Leg, Village }
 pub type Card = Int
 
 // Where there's a list with an item for each of them, it's in this order.
-pub type Role = traveler | friend
+pub table Role | label: Str {
+  traveler | "Traveler"
+  friend | "Friend"
+}
 
 // Where someone begins, and what's in their sketch.
 pub data Errand { start: Point, goal: Landmark }
@@ -121,6 +124,11 @@ pub fn Puzzle.checked(
 pub fn Puzzle.errands(self) -> List<Errand> {
   first = Errand { start: @village.start, goal: @goal }
   if @friend is some(friend) { [first, friend] } else { [first] }
+}
+
+// The thing that any friend begins at.
+pub fn Puzzle.home(self) -> Landmark? {
+  @village.landmarks.first_where(it => it.at == @friend?.start)
 }
 
 // The legs that each of them walks, in the order of their errands.

@@ -2,9 +2,11 @@
 import ../game
 import ../rules/reasons
 import ./ink { Glyph }
+import ./walker { Likeness }
 
 pub view Diary() {
   live puzzle = game.plan.puzzle
+  live is_pair = game.id.party == :two
 
   if not game.has_story {
     <p class="advice">
@@ -17,6 +19,7 @@ pub view Diary() {
       <li>
         <button
           class="plain entry"
+          class.pair={@is_pair}
           class.studied={game.studied == turn}
           on.click={game.study(turn)}
           on.pointerenter={game.study(turn)}
@@ -26,7 +29,11 @@ pub view Diary() {
           <span class="gesture" role="img" aria-label={leg.stroke.label}>
             <Glyph stroke={leg.stroke}/>
           </span>
-          <span class="what">{reasons.what_happened(leg)}</span>
+          if @is_pair { <Likeness role={turn.role}/> }
+          <span class="what">
+            if @is_pair { <b>"{turn.role.label}: "</b> }
+            {reasons.what_happened(leg)}
+          </span>
           <span class="why">{reasons.why(@puzzle.village, leg, game.goal_of(turn.role))}</span>
         </button>
       </li>

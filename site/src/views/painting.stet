@@ -24,7 +24,7 @@ pub view Painting(
   under_way: [Leg] = [],
 ) {
   live village = puzzle.village
-  live home = @village.landmarks.filter(it => it.at == puzzle.friend?.start).map(it => it.thing)
+  live home: List<Thing> = if puzzle.home() is some(it) { [it.thing] } else { [] }
   live tries = walks.map(row => puzzle.routes(gestures_of(row, puzzle.hand)))
   live routes = @tries.last() else []
   live is_finished = walks.last() is some(row) and puzzle.is_way(row)

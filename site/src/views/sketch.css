@@ -12,11 +12,27 @@ p { margin: 0; line-height: 1.25 }
 .headline { margin-bottom: 0.3rem; font-size: 1.25rem; text-wrap: balance }
 .detail { color: var(--faded-ink); font-size: 0.95rem }
 
+.errands { --likeness: 2.1rem; display: flex; flex: none; flex-direction: column; gap: 0.45rem }
+.errand { display: flex; align-items: end; gap: 0.15rem }
+.errand .sketch { width: 4.9rem }
+.errand + .errand .sketch { rotate: 2deg }
+.pair .headline { font-size: 1.15rem }
+
 @media (orientation: portrait), (max-width: 640px), (max-height: 500px) {
   .request { gap: 0.8rem; min-height: 4.6rem }
   .sketch { width: 4.5rem }
   .headline { margin: 0; font-size: 1.05rem }
   .detail { font-size: 0.85rem }
+
+  /* Two sketches and a longer headline have about the room that one has, in the lowest windows. */
+  .pair { gap: 0.5rem; font-size: clamp(0.8rem, 3.9svh, 0.95rem) }
+  .pair p { line-height: 1.17 }
+  .pair .headline { font-size: 1em }
+  .pair .detail { font-size: 0.87em }
+  .errands { --likeness: 1.5rem; flex-direction: row; gap: 0.2rem }
+  .errand { gap: 0 }
+  .errand :global(.likeness) { z-index: 1; margin: 0 -0.55rem -0.4rem 0 }
+  .errand .sketch { width: 3.9em }
 }
 
 /* A shorter upright phone has the request in the easel's left margin, where it stays put too. */
@@ -36,4 +52,8 @@ p { margin: 0; line-height: 1.25 }
 
   .sketch { width: 6rem }
   .headline { margin-bottom: 0.4rem }
+
+  .errands { --likeness: 2rem; flex-direction: column; gap: 0.4rem }
+  .errand :global(.likeness) { margin: 0 }
+  .errand .sketch { width: 4.4rem }
 }

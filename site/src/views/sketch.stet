@@ -1,25 +1,43 @@
-// The traveler's sketch of the place that they want.
-import ../game
+// Each traveler's sketch of the place that they want.
+import ../game { Turn }
+import ../rules/puzzle { Role }
+import ../rules/things { Thing }
 import ../shelf
 import ./ink { Portrait }
+import ./walker { Likeness }
 
 pub view Sketch() {
-  live goal = game.plan.puzzle.goal.thing
-
-  <section class="request">
-    <svg
-      class="sketch"
-      viewBox="-72 -72 144 132"
-      role="img"
-      aria-label="A sketch of the {@goal.label}"
-    >
-      <Portrait thing={@goal}/>
-    </svg>
+  <section class="request" class.pair={game.id.party == :two}>
+    if game.id.party == :one {
+      <Scrap thing={game.goal_of(:traveler).thing} whose="A"/>
+    } else {
+      <div class="errands">
+        for role in Role.all {
+          <div class="errand">
+            <Likeness role={role}/>
+            <Scrap thing={game.goal_of(role).thing} whose="The {role.name}'s"/>
+          </div>
+        }
+      </div>
+    }
     <div role="status">
-      <p class="headline">{headline()}</p>
+      <p class="headline">
+        {if game.id.party == :one { headline() } else { headline_for_two() }}
+      </p>
       <p class="detail">{detail()}</p>
     </div>
   </section>
+}
+
+view Scrap(thing: Thing, whose: Str) {
+  <svg
+    class="sketch"
+    viewBox="-72 -72 144 132"
+    role="img"
+    aria-label="{whose} sketch of the {thing.label}"
+  >
+    <Portrait thing={thing}/>
+  </svg>
 }
 
 fn headline() -> Text {
@@ -34,7 +52,33 @@ fn headline() -> Text {
   }
 }
 
-fn detail() -> Str {
+fn headline_for_two() -> Text {
+  (first, second) = (game.goal_of(:traveler).thing.label, game.goal_of(:friend).thing.label)
+  match game.phase {
+    :planning | :walking => "The traveler wants the {first}, and the friend the {second}."
+    :arrived => "The {first} and the {second}, just like the sketches!"
+    :lost => where_they_ended(game.last_turns())
+  }
+}
+
+fn where_they_ended(turns: [Turn]) -> Text {
+  places = turns.map(place_name)
+  match turns.find_where(game.is_at_goal) {
+    some(who) => "Only the {turns[who].role.name} is right, at the {places[who]}. "
+      + "The {turns[1 - who].role.name} is at the {places[1 - who]}."
+    none if places[0] == places[1] => "Neither is right. Both are at the {places[0]}."
+    none =>
+      "Neither is right. The traveler is at the {places[0]}, and the friend at the {places[1]}."
+  }
+}
+
+fn place_name(turn: Turn) -> Text {
+  game.plan.puzzle.village.landmarks.first_where(it => it.at == turn.leg.end())?.thing.label
+    else "start"
+}
+
+fn detail() -> Text {
+  home = game.plan.puzzle.home()
   match game.phase {
     :planning if game.plan.shows_hint() and game.plan.is_full() =>
       "A passing neighbor shows you the whole way."
@@ -42,8 +86,11 @@ fn detail() -> Str {
       "A passing neighbor shows you how to begin. The rest is up to you."
     :planning if shelf.has_failed =>
       "This browser isn't saving your work, so it will be lost if you leave."
+    :planning | :walking if home is some(it) =>
+      "Both follow every gesture. The friend begins at the {it.thing.label}."
     :planning | :walking =>
       "Each gesture sends them to the nearest thing in sight with that black stroke."
+    :lost if home is not none => "Change your directions to call them back."
     :lost => "Change your directions to call them back. A wrong turn can be part of the way."
     :arrived => "They bow their thanks, and the footprints dry."
   }

@@ -1,3 +1,5 @@
+.likeness { display: block; flex: none; width: var(--likeness); height: auto }
+
 .floating :global(.stroke) { fill: var(--vermilion) }
 
 .hand-path { fill: none; stroke: white; stroke-width: 20; stroke-linecap: round; stroke-dasharray: 1 2 }

@@ -1,6 +1,8 @@
 // The travelers, and the strokes that hang in the air above them.
+import ../art/paint { Pigment }
 import ../art/sheet { Sheet }
 import ../art/strokes
+import ../art/trail { footprints }
 import ../art/traveler
 import ../art/vector { Vector }
 import ../journey { Pose }
@@ -10,15 +12,30 @@ import ./ink { Brushstroke, Layers }
 
 pub view Traveler(role: Role, pose: Pose) {
   <g class="traveler" data-role={role.name} transform="translate({pose.at.svg()})">
-    <g transform="scale({if pose.faces_left { -1 } else { 1 }} 1)">
-      for i, swing in [26.0, -26.0] key i {
-        <g transform="translate({swing / 8.0} 0) rotate({swing * pose.stride} 0 -20)">
-          <Layers layers={traveler.leg()}/>
-        </g>
-      }
-      <g transform="translate(0 {-2.0 * pose.stride.abs()}) rotate({32.0 * pose.bow} 0 -16)">
-        <Layers layers={traveler.body(role)}/>
+    <Figure role={role} pose={pose}/>
+  </g>
+}
+
+// One of them by themselves, over their footprints, to show whose something is.
+pub view Likeness(role: Role) {
+  <svg class="likeness" data-role={role.name} viewBox="-28 -76 56 98" aria-hidden="true">
+    <Figure role={role} pose={Pose { at: Vector {} }}/>
+    <path
+      d={footprints(List.filled_by(9, i => Vector(5.0 * F64(i) - 20.0, 10)), role)}
+      fill={Pigment.of_prints(role).color}
+    />
+  </svg>
+}
+
+view Figure(role: Role, pose: Pose) {
+  <g transform="scale({if pose.faces_left { -1 } else { 1 }} 1)">
+    for i, swing in [26.0, -26.0] key i {
+      <g transform="translate({swing / 8.0} 0) rotate({swing * pose.stride} 0 -20)">
+        <Layers layers={traveler.leg()}/>
       </g>
+    }
+    <g transform="translate(0 {-2.0 * pose.stride.abs()}) rotate({32.0 * pose.bow} 0 -16)">
+      <Layers layers={traveler.body(role)}/>
     </g>
   </g>
 }
