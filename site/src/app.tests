@@ -1,5 +1,5 @@
 import test_tabs { BoundingBox, BrowserTab, css, open_tab, wait }
-import ./playing { direct, distance_to, headline, mime }
+import ./playing { direct, distance_to, headline, mime, send }
 
 with test_tabs
 
@@ -160,6 +160,24 @@ test "on any upright phone, the whole village shows with each line of the story"
       expect not line.overlaps(village)
     }
   }
+}
+
+test "after a walk, an upright phone says that its story is below, and a press leads there" {
+  set_time_limit(120s)
+  cue = "The story of the walk is below"
+  tab = open_tab("/?village=30&travelers={each(1, 2)}")
+  tab.resize(390, 664)
+  expect not tab.is_visible(cue)
+  send(tab, "pa")
+  (buttons, line) = (tab.bounding_box(css(".actions")), tab.bounding_box(cue))
+  expect is_in_window(line, 664) and line.y >= buttons.y + buttons.height
+  expect tab.bounding_box(css("h1")).y >= 0.0 and tab.bounding_box(css(".scene")).width >= 240.0
+
+  tab.click(cue)
+  wait(1s)
+  (village, first) =
+    (tab.bounding_box(css(".scene")), tab.bounding_box(css(".diary li:first-child")))
+  expect is_in_window(village, 664) and is_in_window(first, 664) and not first.overlaps(village)
 }
 
 test "turning the sheet in the middle of a walk doesn't change where it ends" {

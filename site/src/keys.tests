@@ -20,6 +20,7 @@ test "the help lists the keys, which do nothing while it's open" {
   tab = open_tab("/")
   tab.click("How to play")
   expect tab.is_visible("Take back the last gesture")
+  expect tab.is_visible("Both follow every gesture,")
   tab.press("a")
   tab.press("escape")
   expect row(tab) == [] and not tab.is_visible("Take back the last gesture")

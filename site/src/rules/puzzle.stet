@@ -8,8 +8,8 @@ pub type Card = Int
 
 // Where there's a list with an item for each of them, it's in this order.
 pub table Role | label: Str {
-  traveler | "Traveler"
-  friend | "Friend"
+  traveler     | "Traveler"
+  friend       | "Friend"
 }
 
 // Where someone begins, and what's in their sketch.

@@ -14,5 +14,7 @@ li { margin: 0 }
 .gesture { grid-row: span 2; height: 2rem }
 .pair { --likeness: 1.35rem; grid-template-columns: 2rem var(--likeness) 1fr; column-gap: 0.4rem }
 .pair :global(.likeness) { grid-row: span 2 }
+.pair .what { font-size: 0.92rem }
+.pair .why { font-size: 0.83rem }
 .why { color: var(--faded-ink); font-size: 0.875rem }
 .studied { border-radius: var(--radius); background: #fbf9f399 }

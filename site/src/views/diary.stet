@@ -13,7 +13,13 @@ pub view Diary() {
       "Press a gesture to add it to your directions. Clumps of trees block the view, and a misunderstanding may be just what you need."
     </p>
   }
-  <ol class="diary" aria-label="What happened" aria-live="polite" follow={game.turns_done.size}>
+  <ol
+    id="story"
+    class="diary"
+    aria-label="What happened"
+    aria-live="polite"
+    follow={game.turns_done.size}
+  >
     for i, turn in game.turns_done key i {
       leg = turn.leg
       <li>

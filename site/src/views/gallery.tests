@@ -1,6 +1,6 @@
 import json
 import test_tabs { css, open_tab }
-import ../playing { direct, headline }
+import ../playing { direct, headline, send }
 import ../rules/seeding { puzzle_for }
 
 with test_tabs
@@ -44,4 +44,40 @@ test "a finished painting can be saved, with all that it refers to" {
   for part in [`xmlns="http://www.w3.org/2000/svg"`, `id="bleed"`, `id="haze"`, "To the bridge"] {
     expect file.body.contains(part)
   }
+}
+
+test "an old album gains paintings for two, each after its village's painting for one" {
+  set_time_limit(240s)
+  old_album = `{"entries":[{"village":30,"walks":[[0],[4,2,5,0,1]]},{"village":1,"walks":[[0,1]]},`
+    + `{"village":2,"walks":[`
+    + json.encode(puzzle_for(2).solution)
+    + "]}]}"
+  tab = open_tab("/?village=30&travelers=2")
+  tab.store(:local, "album", old_album)
+  send(tab, "pallo")
+  tab.visit("/?village=3&travelers=2")
+  send(tab, "aal")
+  expect tab.stored(:local, "album") == old_album
+  tab.click("Album")
+  expect tab.texts(css(".picture > span")) == [
+    "1. To the bridge",
+    "2. To the parasol",
+    "3 for two. To the banner and the parasol",
+    "30. To the mushroom",
+    "30 for two. To the pumpkin and the moon gate",
+  ]
+  expect tab.count(css(".picture .traveler")) == 7
+
+  tab.click("30. To the mushroom")
+  expect tab.address() == "/?village=30" and headline(tab) == "The mushroom, just like the sketch!"
+  tab.click("Album")
+  tab.click("30 for two. To the pumpkin and the moon gate")
+  expect tab.address() == "/?village=30&travelers=2" and tab.count(css(".road")) == 10
+
+  tab.visit("/")
+  expect tab.address() == "/?village=3" and headline(tab) == "The traveler wants the bridge."
+  tab.visit("/?travelers=2")
+  expect tab.address() == "/?village=1&travelers=2"
+  tab.visit("/?village=30&travelers=3")
+  expect headline(tab) == "The mushroom, just like the sketch!" and tab.count(css(".old-walk")) == 2
 }

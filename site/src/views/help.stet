@@ -2,8 +2,10 @@ import icons { Icon }
 import widgets/dialog { Dialog }
 import widgets/shortcuts
 import ../keys
+import ../rules/puzzle { Role }
 import ../rules/things { Thing }
 import ./ink { Brushstroke, Portrait }
+import ./walker { Likeness }
 
 pub view Help(on.close) {
   <Dialog class="help light" aria-label="How to play" on.close={on.close()}>
@@ -40,6 +42,22 @@ pub view Help(on.close) {
     <p>
       "Try as often as you like. After a walk, point at a line of its story to see what they saw."
     </p>
+    <h3>"Two travelers"</h3>
+    <div class="pair">
+      for role in Role.all { <Likeness role={role}/> }
+      <p>
+        "The switch by the village's number opens its second puzzle. The traveler, in the hat, has a friend with a bundle, who begins beside one of the things and wants another place."
+      </p>
+    </div>
+    <ul>
+      <li>
+        <b>"Both follow every gesture,"</b>
+        " each from their own place. One may shrug while the other walks."
+      </li>
+      <li>"Neither blocks the other's view, and both may pick the same thing."</li>
+      <li>"After the last gesture, each has to be at the place in their own sketch."</li>
+      <li>"Each of the two puzzles keeps its own painting and its own unfinished work."</li>
+    </ul>
     <shortcuts.Sheet class="keys" commands={keys.commands}/>
   </Dialog>
 }

@@ -2,9 +2,18 @@ header { grid-area: header; border-bottom: 1px solid var(--rule) }
 h1 { margin: 0; font-size: 2rem; font-style: italic; font-weight: 400 }
 nav { display: flex; align-items: center; gap: 0; margin: 0.2rem -0.4rem }
 .album { margin-left: auto }
+.worded { padding-inline: 0.4rem }
+.party { flex: none; margin-left: 0.1rem; padding: 0; border: 1px solid var(--rule) }
+.party button { width: 1.9rem; min-height: 0; height: 1.5rem; color: var(--faded-ink) }
+.party button[aria-pressed=true] { background: var(--ink); color: var(--paper) }
 .place { padding: 0 0.2rem; white-space: nowrap }
 
 @media (orientation: portrait), (max-width: 640px), (max-height: 500px) {
   h1 { font-size: 1.2rem }
   nav { margin-block: 0 }
+}
+
+/* The narrowest phones have room for just the album's picture. */
+@media (max-width: 380px), (max-height: 500px) {
+  .album span { position: absolute; width: 1px; height: 1px; overflow: hidden; clip-path: inset(50%) }
 }

@@ -1,7 +1,7 @@
-// The title, and the way to the other villages.
+// The title, and the way to the other puzzles.
 import icons { Icon }
 import ../game
-import ../rules/seeding { last_village }
+import ../rules/seeding { Party, PuzzleId, last_village }
 import ./gallery { Gallery }
 import ./help { Help }
 
@@ -31,12 +31,29 @@ pub view Signpost() {
       >
         <Icon name={icons.chevron_right}/>
       </button>
-      <button class="ghost small album" on.click={@shows_album = true}>
-        <Icon name={icons.images}/>"Album"
+      <div class="segmented party" role="group" aria-label="Travelers">
+        <Choice party={:one} label="One traveler"><Icon name={icons.user}/></Choice>
+        <Choice party={:two} label="Two travelers"><Icon name={icons.users}/></Choice>
+      </div>
+      <button class="ghost small worded album" on.click={@shows_album = true}>
+        <Icon name={icons.images}/><span>"Album"</span>
       </button>
-      <button class="ghost small" on.click={@shows_help = true}>"How to play"</button>
+      <button class="ghost small worded" on.click={@shows_help = true}>"How to play"</button>
     </nav>
   </header>
   if @shows_help { <Help on.close={@shows_help = false}/> }
   if @shows_album { <Gallery on.close={@shows_album = false}/> }
+}
+
+// Pressing the one that's already chosen does nothing, so it can't cut a walk short.
+view Choice(party: Party, label: Str, children: view()) {
+  <button
+    class="icon small"
+    aria-label={label}
+    data-tip={label}
+    aria-pressed={game.id.party == party}
+    on.click={if game.id.party != party { game.go_to(PuzzleId { ..game.id, party }) }}
+  >
+    children()
+  </button>
 }

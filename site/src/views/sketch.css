@@ -29,7 +29,7 @@ p { margin: 0; line-height: 1.25 }
   .pair p { line-height: 1.17 }
   .pair .headline { font-size: 1em }
   .pair .detail { font-size: 0.87em }
-  .errands { --likeness: 1.5rem; flex-direction: row; gap: 0.2rem }
+  .errands { --likeness: 1.5rem; flex-direction: row; gap: 0.35em }
   .errand { gap: 0 }
   .errand :global(.likeness) { z-index: 1; margin: 0 -0.55rem -0.4rem 0 }
   .errand .sketch { width: 3.9em }

@@ -42,6 +42,13 @@ pub view Tray() {
         </button>
       }
     </div>
+    <button
+      class="plain to-story"
+      class.untold={game.turns_done.is_empty()}
+      on.click={Window.scroll_to("story")}
+    >
+      "The story of the walk is below"<Icon name={icons.chevrons_down}/>
+    </button>
   </section>
 }
 
