@@ -50,6 +50,9 @@ dialog, dialog.light { background: var(--desk) }
 dialog > header { display: flex; align-items: center; justify-content: space-between }
 dialog h2 { margin: 0; font-size: 1.5rem; font-style: italic; font-weight: 400 }
 
+/* A line of the story that gets the keyboard's focus is scrolled clear of the window's edge. */
+.diary button { scroll-margin-block: 0.3rem }
+
 .lone-stroke { display: block; width: 100%; height: 100% }
 
 .landmark { transition: opacity 1.8s }
@@ -63,6 +66,13 @@ dialog h2 { margin: 0; font-size: 1.5rem; font-style: italic; font-weight: 400 }
 .game:has([data-mimes=peak]:is(:hover, :focus-visible)) .landmark [data-stroke=peak],
 .game:has([data-mimes=curl]:is(:hover, :focus-visible)) .landmark [data-stroke=curl] {
   @media (hover: hover) { fill: var(--vermilion) }
+}
+
+/* In a low window the controls run past its end. The page grows to hold them, or the village
+   couldn't stick, and the story goes on scrolling in its own box. */
+@media (orientation: landscape) and (min-width: 641px) and (min-height: 501px) {
+  .game { min-height: min-content }
+  .diary { contain: size }
 }
 
 @media (orientation: portrait), (max-width: 640px) {
@@ -81,9 +91,12 @@ dialog h2 { margin: 0; font-size: 1.5rem; font-style: italic; font-weight: 400 }
    it. A sticky box stays within its grid area, so the easel's runs on to the page's end. */
 @media (orientation: portrait) and (min-height: 501px) {
   .game {
-    --easel-height: min(100svh - 22.75rem, 152vw);
+    --easel-height: min(100svh - 22.75rem - var(--request-growth, 0rem), 152vw);
     grid-template-rows: auto auto var(--easel-height) auto auto;
   }
+
+  /* Two sketches come with a longer headline. */
+  .game:has(.errands) { --request-growth: 2.25rem }
 
   .easel {
     grid-row-end: -1;

@@ -1,5 +1,5 @@
 import test_tabs { css, open_tab, wait }
-import ./playing { direct, headline, mime, row, send }
+import ./playing { direct, headline, mime, row, send, spell }
 
 with test_tabs
 
@@ -46,6 +46,29 @@ test "paintings that are finished in several tabs at once are all kept" {
   expect open_tab("/?village=3").count(css(".road")) == 3
   tabs[0].click("Album")
   expect tabs[0].texts(css(".picture > span")) == ["1. To the bridge", "3. To the bridge"]
+}
+
+test "a village's two paintings are both kept when two tabs finish them at once" {
+  set_time_limit(120s)
+  tabs = [open_tab("/?village=3"), open_tab("/?village=3&travelers=2")]
+  for i, keys in ["laa", "aal"] {
+    tabs[i].set_frame_rate(4)
+    spell(tabs[i], keys)
+  }
+
+  for tab in tabs { tab.click("Send them off") }
+  wait(40s)
+  for tab in tabs { tab.reload() }
+  expect tabs.map(tab => tab.count(css(".road"))) == [3, 6]
+}
+
+test "a saved painting for two that brings only one of them is ignored" {
+  tab = open_tab("/?village=1&travelers=2")
+  for (walks, roads) in [("[[3]]", 0), ("[[2]]", 0), ("[[0,1]]", 0), ("[[2,3]]", 3)] {
+    tab.store(:local, "album-two", `{"entries":[{"village":1,"walks":` + walks + "}]}")
+    tab.reload()
+    expect tab.count(css(".road")) == roads
+  }
 }
 
 test "an old painting from far along the road still opens, and a new one leaves it as it was" {

@@ -1,5 +1,5 @@
 import test_tabs { BoundingBox, BrowserTab, css, open_tab, wait }
-import ./playing { direct, distance_to, headline, mime, send }
+import ./playing { direct, distance_to, headline, mime, send, spell }
 
 with test_tabs
 
@@ -136,6 +136,26 @@ test "the village and the controls are in view together, in each window and at e
   expect_to_fit_every_window(tab)
 }
 
+test "both sketches, the village and the controls are in view, in each window and at each stage" {
+  set_time_limit(600s)
+
+  // The moon gate and the waterwheel make the longest headlines.
+  tab = open_tab("/?village=139&travelers=2")
+  expect tab.count(css(".sketch")) == 2
+  spell(tab, "aolco")
+  expect_to_fit_every_window(tab)
+  direct(tab, [])
+  expect headline(tab)
+    == "Neither is right. The traveler is at the waterwheel, and the friend at the moon gate."
+  expect_to_fit_every_window(tab)
+  tab.click("Hint")
+  expect_to_fit_every_window(tab)
+  for _ in 0..4 { tab.click("Hint") }
+  direct(tab, [])
+  expect headline(tab) == "The moon gate and the waterwheel, just like the sketches!"
+  expect_to_fit_every_window(tab)
+}
+
 fn is_in_window(box: BoundingBox, height: Int) -> Bool {
   box.y >= 0.0 and box.y + box.height <= F64(height)
 }
@@ -154,6 +174,68 @@ test "on any upright phone, the whole village shows with each line of the story"
 
     // Going back up the story by the keyboard mustn't leave a line behind the village.
     for number in reverse 1..=5 {
+      tab.press_in(css(".diary li:nth-child({number}) button"), "enter")
+      (village, line) = (tab.bounding_box(css(".scene")), tab.bounding_box(css(".studied")))
+      expect is_in_window(village, height) and is_in_window(line, height)
+      expect not line.overlaps(village)
+    }
+  }
+}
+
+fn expect_diagram_from(tab: BrowserTab, thing: Str) {
+  eye = ["cx", "cy"].filter_map(name => tab.attribute(css(".reach"), name))
+  expect tab.attribute(css("[data-thing={thing}]"), "transform")
+    == "translate({eye[0]}.0 {eye[1]}.0)"
+}
+
+test "two travelers can be sent across on a small phone, and each line of their story studied" {
+  set_time_limit(240s)
+  (width, height) = each((390, 664), (360, 640))
+  tab = open_tab("/?village=30&travelers=2")
+  tab.resize(width, height)
+  mime(tab, [5, 0, 2, 3, 4])
+  expect_to_fit(tab, width, height)
+  direct(tab, [])
+  expect headline(tab) == "The pumpkin and the moon gate, just like the sketches!"
+  expect_to_fit(tab, width, height)
+  expect tab.bounding_boxes(css(".tile, .primary")).all(it => it.height >= 44.0)
+
+  tab.click("The story of the walk is below")
+  for (number, what, why, from) in [
+    (
+      3,
+      "Traveler: They regard a stretching cat, politely.",
+      "It was the only arch in sight.",
+      "well",
+    ),
+    (
+      2,
+      "Friend: They feel small below the mountain.",
+      "It was the only peak in sight. Trees hid the well.",
+      "pine",
+    ),
+  ] {
+    tab.click(css(".diary li:nth-child({number}) button"))
+    expect tab.texts(css(".studied .what, .studied .why")) == [what, why]
+    expect_diagram_from(tab, from)
+    (village, line) = (tab.bounding_box(css(".scene")), tab.bounding_box(css(".studied")))
+    expect is_in_window(village, height)
+      and is_in_window(line, height)
+      and not line.overlaps(village)
+  }
+}
+
+test "the whole village shows with each of ten lines, on a desktop as on a phone" {
+  set_time_limit(400s)
+  tab = open_tab("/?village=139&travelers=2")
+  send(tab, "aolco")
+  for (width, height) in windows[..]
+      + [(1280, 600), (1366, 650), (1920, 1080), (360, 640), (430, 932)] {
+    tab.resize(width, height)
+
+    // The village doesn't scroll, so no line comes under a pointer that rests there.
+    tab.hover(css(".scene"))
+    for number in [10, 9, 5, 2, 1] {
       tab.press_in(css(".diary li:nth-child({number}) button"), "enter")
       (village, line) = (tab.bounding_box(css(".scene")), tab.bounding_box(css(".studied")))
       expect is_in_window(village, height) and is_in_window(line, height)
@@ -195,7 +277,7 @@ test "turning the sheet in the middle of a walk doesn't change where it ends" {
 
 test "pressing things at random never breaks the page" {
   set_time_limit(120s)
-  tab = open_tab("/?village={each(1, 12)}")
+  tab = open_tab("/?village={each("1", "12", "12&travelers=2")}")
   tab.set_frame_rate(10)
   for _ in 0..6 {
     tab.run_random_steps(12)

@@ -12,7 +12,7 @@ import ./shelf
 pub type Phase = planning | walking | lost | arrived
 
 // What one of the travelers made of one gesture.
-pub data Turn { role: Role, leg: Leg }
+pub data Turn { role: Role, gesture: Int, leg: Leg }
 
 const hurried_pace = 6.0
 
@@ -51,7 +51,11 @@ tested claim if @phase is :lost | :arrived {
 tested claim if @phase is :lost | :arrived { @cue == Cue.at_end(@routes) }
 
 pub fn turns_at(gesture: Int) -> List<Turn> {
-  List.filled_by(@routes.size, who => Turn { role: Role.all[who], leg: @routes[who][gesture] })
+  List.filled_by(@routes.size, who => Turn {
+    role: Role.all[who],
+    gesture,
+    leg: @routes[who][gesture],
+  })
 }
 
 pub fn last_turns() -> List<Turn> { turns_at(@routes[0].size - 1) }

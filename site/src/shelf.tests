@@ -4,7 +4,7 @@ import test_tabs { BrowserTab, css, open_tab, wait }
 import ./playing { direct, headline, mime, row, spell }
 import ./rules/plan { Plan }
 import ./rules/puzzle { Card }
-import ./rules/seeding { VillageNumber, puzzle_for }
+import ./rules/seeding { Party, PuzzleId }
 
 with test_tabs
 
@@ -160,31 +160,36 @@ test "each of a village's two puzzles has its own work, which damage to the othe
   expect row(tab) == ["ring"]
 }
 
-// The model has a sheet open in each of two tabs, in village 2 or 3, and puts whole sheets away.
-data Desk {
-  village: VillageNumber,
-  plan: Plan,
-  walks: List<List<Card>> = [],
-  is_done: Bool = false,
-}
+// The model has a sheet open in each of two tabs, at either puzzle of village 2 or 3, and puts
+// whole sheets away.
+data Desk { id: PuzzleId, plan: Plan, walks: List<List<Card>> = [], is_done: Bool = false }
 
-data Drawer { unfinished: Map<Int, Desk> = Map(), paintings: Map<Int, Desk> = Map() }
+data Drawer { unfinished: Map<PuzzleId, Desk> = Map(), paintings: Map<PuzzleId, Desk> = Map() }
 
-fn fresh(village: VillageNumber) -> Desk { Desk { village, plan: Plan(puzzle_for(village)) } }
+fn fresh(id: PuzzleId) -> Desk { Desk { id, plan: Plan(id.puzzle()) } }
 
-fn Drawer.open(self, village: VillageNumber) -> Desk {
-  @paintings.get(village) else @unfinished.get(village) else fresh(village)
+fn Drawer.open(self, id: PuzzleId) -> Desk {
+  @paintings.get(id) else @unfinished.get(id) else fresh(id)
 }
 
 fn Drawer.put(edit self, desk: Desk) {
-  if desk.is_done { @paintings[desk.village] = desk } else { @unfinished[desk.village] = desk }
+  if desk.is_done { @paintings[desk.id] = desk } else { @unfinished[desk.id] = desk }
 }
 
-type Move = add(Card) | take_back | hint | send | send_and_leave | reload | leave | change_tab
+type Move =
+  | add(Card)
+  | take_back
+  | hint
+  | send
+  | send_and_leave
+  | reload
+  | leave
+  | switch
+  | change_tab
 
 fn leave(tab: BrowserTab, edit desk: Desk, drawer: Drawer) {
-  tab.click(if desk.village == 2 { "Next village" } else { "Previous village" })
-  desk = drawer.open(5 - desk.village)
+  tab.click(if desk.id.village == 2 { "Next village" } else { "Previous village" })
+  desk = drawer.open(PuzzleId { ..desk.id, village: 5 - desk.id.village })
 }
 
 // Makes a move both on the page and in the model, if the page would offer it.
@@ -192,12 +197,17 @@ fn play(move: Move, tab: BrowserTab, edit desk: Desk, edit drawer: Drawer) {
   match move {
     :reload => {
       tab.reload()
-      desk = drawer.open(desk.village)
+      desk = drawer.open(desk.id)
     }
     :leave => leave(tab, edit desk, drawer)
+    :switch => {
+      party: Party = if desk.id.party == :one { :two } else { :one }
+      tab.click(if party == :one { "One traveler" } else { "Two travelers" })
+      desk = drawer.open(PuzzleId { ..desk.id, party })
+    }
     _ if desk.is_done => {
       tab.click("Paint it again")
-      desk = fresh(desk.village)
+      desk = fresh(desk.id)
     }
     :add(card) if not desk.plan.cards.has(card) => {
       mime(tab, [card])
@@ -232,7 +242,7 @@ fn play(move: Move, tab: BrowserTab, edit desk: Desk, edit drawer: Drawer) {
 
 fn expect_to_show(tab: BrowserTab, desk: Desk) {
   expect row(tab) == desk.plan.gestures().map(stroke => Text(stroke.name))
-  expect tab.count(css(".old-walk")) == min(desk.walks.size, 4)
+  expect tab.count(css(".old-walk")) == min(desk.walks.size, 4) * desk.plan.puzzle.errands().size
   expect tab.is_visible(css(".inscription")) == desk.is_done
   expect tab.is_visible("Hint") == (not desk.is_done and not desk.walks.is_empty())
   if tab.is_visible("Send them off") {
@@ -241,19 +251,23 @@ fn expect_to_show(tab: BrowserTab, desk: Desk) {
 }
 
 fn expect_album(tab: BrowserTab, drawer: Drawer) {
-  saved = tab.stored(:local, "album") else ""
-  for village in [2, 3] {
-    entry = "\{\"village\":{village},\"walks\":"
-    match drawer.paintings.get(village) {
-      some(desk) => expect saved.contains(entry + json.encode(desk.walks) + "}")
-      none => expect not saved.contains(entry)
+  for (party, key) in [(Party.one, "album"), (Party.two, "album-two")] {
+    saved = tab.stored(:local, key) else ""
+    for village in [2, 3] {
+      entry = "\{\"village\":{village},\"walks\":"
+      match drawer.paintings.get(PuzzleId { village, party }) {
+        some(desk) => expect saved.contains(entry + json.encode(desk.walks) + "}")
+        none => expect not saved.contains(entry)
+      }
     }
   }
 }
 
 fn expect_as_in_the_model(moves: [Move]) {
   tabs = [open_tab("/?village=3"), open_tab("/?village=3")]
-  var desks = [fresh(3), fresh(3)], drawer = Drawer {}, at = 0
+  var desks = [fresh(PuzzleId { village: 3 }), fresh(PuzzleId { village: 3 })]
+  var drawer = Drawer {}
+  var at = 0
   for move in moves + [:reload, :leave] {
     if move == :change_tab {
       at = 1 - at
@@ -281,6 +295,15 @@ test "whatever two tabs do, each village opens on its painting or its latest wor
   expect_as_in_the_model(moves)
 }
 
+test "whatever two tabs do, neither of a village's puzzles changes the other's painting or work" {
+  set_time_limit(300s)
+  var rng = random.new(each(1..=4))
+  with_switching = deck + [:switch, :switch]
+  var moves: List<Move> = [:switch]
+  for _ in 0..40 { moves.push(with_switching[rng.below(with_switching.size)]) }
+  expect_as_in_the_model(moves + [:switch])
+}
+
 // Drawn moves are seldom this lucky.
 const long_games: List<List<Move>> = [
   // The later change is kept, whether it's to the row, a hint or a try. Opening isn't a change.
@@ -291,6 +314,14 @@ const long_games: List<List<Move>> = [
   [:leave, :add(1), :leave, :add(2), :send, :hint, :hint, :send, :change_tab, :add(0), :send],
   // Hints go on from where they were, and a repainting has its own.
   [:add(0), :send, :hint, :reload, :take_back, :leave, :leave, :hint, :hint, :send, :hint, :add(0)],
+  // One tab paints the puzzle for two, while the other has work in hand for one, and then paints
+  // it.
+  [
+    :add(2), :change_tab, :switch, :add(0), :add(1), :add(2), :send, :change_tab, :reload, :add(0),
+    :add(1), :send, :switch,
+  ],
+  // A painting for one leaves the work for two, and doesn't stop more of it from being kept.
+  [:switch, :add(0), :send, :switch, :add(2), :add(0), :add(1), :send, :switch, :hint],
 ]
 
 test "longer games go as they do in the model" {

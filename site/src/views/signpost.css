@@ -13,7 +13,12 @@ nav { display: flex; align-items: center; gap: 0; margin: 0.2rem -0.4rem }
   nav { margin-block: 0 }
 }
 
-/* The narrowest phones have room for just the album's picture. */
-@media (max-width: 380px), (max-height: 500px) {
+/* A phone has room for the album's name or for its picture, and the narrowest for just the picture. */
+@media (min-width: 375px) and (max-width: 420px) {
+  .album :global(svg) { display: none }
+}
+
+@media (max-width: 374px), (max-height: 500px) and (min-width: 540px) {
+  .album { padding-inline: 0.25rem }
   .album span { position: absolute; width: 1px; height: 1px; overflow: hidden; clip-path: inset(50%) }
 }

@@ -14,7 +14,7 @@ p { margin: 0; line-height: 1.25 }
 
 .errands { --likeness: 2.1rem; display: flex; flex: none; flex-direction: column; gap: 0.45rem }
 .errand { display: flex; align-items: end; gap: 0.15rem }
-.errand .sketch { width: 4.9rem }
+.errand .sketch { width: min(4.9rem, 14svh) }
 .errand + .errand .sketch { rotate: 2deg }
 .pair .headline { font-size: 1.15rem }
 
@@ -33,6 +33,11 @@ p { margin: 0; line-height: 1.25 }
   .errand { gap: 0 }
   .errand :global(.likeness) { z-index: 1; margin: 0 -0.55rem -0.4rem 0 }
   .errand .sketch { width: 3.9em }
+}
+
+/* The village doesn't move as the headline grows. */
+@media (orientation: portrait) and (min-height: 501px) {
+  .pair { min-height: 6.85rem }
 }
 
 /* A shorter upright phone has the request in the easel's left margin, where it stays put too. */
