@@ -14,8 +14,9 @@ import ./survey { Survey }
 import ./walker { AirStroke, Traveler, air_scale, in_the_air }
 
 pub view Stage(sheet: Sheet) {
-  live village = game.plan.puzzle.village
-  live actors = cast(game.plan.puzzle, game.routes, sheet)
+  live puzzle = game.plan.puzzle
+  live village = @puzzle.village
+  live actors = cast(@puzzle, game.routes, sheet)
   live poses =
     @actors.map(it => if game.phase == :planning { it.waiting } else { it.pose(game.cue) })
 
