@@ -91,7 +91,7 @@ dialog h2 { margin: 0; font-size: 1.5rem; font-style: italic; font-weight: 400 }
    it. A sticky box stays within its grid area, so the easel's runs on to the page's end. */
 @media (orientation: portrait) and (min-height: 501px) {
   .game {
-    --easel-height: min(100svh - 22.75rem - var(--request-growth, 0rem), 152vw);
+    --easel-height: min(100svh - 21.5rem - var(--request-growth, 0rem), 152vw);
     grid-template-rows: auto auto var(--easel-height) auto auto;
   }
 
@@ -118,7 +118,7 @@ dialog h2 { margin: 0; font-size: 1.5rem; font-style: italic; font-weight: 400 }
 /* On a shorter phone, the village is larger with the sketch beside it. See views/sketch.css too. */
 @media (orientation: portrait) and (min-height: 501px) and (max-width: 600px) and (min-aspect-ratio: 1 / 2) {
   .game {
-    --easel-height: min(100svh - 17rem, (100vw - 8.5rem) * 1.615);
+    --easel-height: min(100svh - 16.4rem, (100vw - 8.5rem) * 1.615);
     grid-template: "header" auto "easel" var(--easel-height) "tray" auto "diary" auto / minmax(0, 1fr);
   }
 

@@ -262,6 +262,16 @@ test "after a walk, an upright phone says that its story is below, and a press l
   expect is_in_window(village, 664) and is_in_window(first, 664) and not first.overlaps(village)
 }
 
+test "the line that points to the story is in view in every upright window" {
+  set_time_limit(240s)
+  tab = open_tab("/?village=139&travelers={each(1, 2)}")
+  send(tab, "aolco")
+  for (width, height) in upright_windows {
+    tab.resize(width, height)
+    expect is_in_window(tab.bounding_box(css(".to-story")), height)
+  }
+}
+
 test "turning the sheet in the middle of a walk doesn't change where it ends" {
   tab = open_tab("/")
   mime(tab, [0])

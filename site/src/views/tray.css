@@ -46,28 +46,32 @@ h2 small { margin-left: 0.5em; font-size: 0.85rem; letter-spacing: 0; text-trans
 .actions .primary { flex: 1; font-size: 1.1rem }
 .actions button:not(.primary) { background: var(--paper); box-shadow: var(--lift) }
 
-.to-story { display: none }
-
-/* Held upright, the story is out of sight until the page is scrolled. */
-@media (orientation: portrait) and (min-height: 501px) {
-  .to-story {
-    display: flex;
-    align-items: center;
-    justify-content: center;
-    gap: 0.3rem;
-    height: 1.5rem;
-    margin: -0.35rem 0 -0.4rem;
-    font-size: 0.95rem;
-    font-style: italic;
-  }
-
-  .untold { visibility: hidden }
-}
-
 @media (orientation: portrait), (max-width: 640px), (max-height: 500px) {
   .tray { --tile: min(2.9rem, 13.4vw); --between: 0.4rem; gap: 0.45rem }
   .hand, .directions { justify-self: center }
 
   /* There's no room for the headings, but screen readers still get them. */
   h2 { position: absolute; width: 1px; height: 1px; overflow: hidden; clip-path: inset(50%) }
+}
+
+.to-story { display: none }
+
+/* Held upright, the story is out of sight until the page is scrolled. The controls close up to
+   make room for a line that says so. */
+@media (orientation: portrait) and (min-height: 501px) {
+  .tray { gap: 0.3rem }
+  .actions { margin-top: -0.35rem }
+
+  .to-story {
+    display: flex;
+    align-items: center;
+    justify-content: center;
+    gap: 0.3rem;
+    height: 1.5rem;
+    margin: -0.2rem 0 -0.4rem;
+    font-size: 0.95rem;
+    font-style: italic;
+  }
+
+  .untold { visibility: hidden }
 }
