@@ -60,7 +60,7 @@ h2 small { margin-left: 0.5em; font-size: 0.85rem; letter-spacing: 0; text-trans
    make room for a line that says so. */
 @media (orientation: portrait) and (min-height: 501px) {
   .tray { gap: 0.3rem }
-  .actions { margin-top: -0.35rem }
+  .slots { min-height: calc(var(--tile) + 0.95rem) }
 
   .to-story {
     display: flex;
