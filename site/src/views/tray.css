@@ -59,16 +59,15 @@ h2 small { margin-left: 0.5em; font-size: 0.85rem; letter-spacing: 0; text-trans
 /* Held upright, the story is out of sight until the page is scrolled. The controls close up to
    make room for a line that says so. */
 @media (orientation: portrait) and (min-height: 501px) {
-  .tray { gap: 0.3rem }
-  .slots { min-height: calc(var(--tile) + 0.95rem) }
+  .tray { gap: 0.25rem }
 
   .to-story {
     display: flex;
     align-items: center;
     justify-content: center;
     gap: 0.3rem;
-    height: 1.5rem;
-    margin: -0.2rem 0 -0.4rem;
+    height: 1.35rem;
+    margin: -0.22rem 0 -0.4rem;
     font-size: 0.95rem;
     font-style: italic;
   }
