@@ -46,11 +46,27 @@ pub fn Plan.new(take puzzle: Puzzle) -> Plan {
 }
 
 // Puts a plan together again from its parts. Returns none if they aren't a plan's.
-pub fn Plan.checked(puzzle: Puzzle, cards: [Card], hinted_way: [Card], hint_size: Int) -> Plan? {
+pub fn Plan.checked(
+  puzzle: Puzzle,
+  cards: [Card],
+  hinted_way: [Card],
+  hint_size: Int,
+  crossed_out: [Card],
+  shows_crossing: Bool,
+) -> Plan? {
   if not is_legal_row(cards, puzzle.hand.size, puzzle.room) { return none }
   if not puzzle.is_way(hinted_way) or not 0 <= hint_size <= hinted_way.size { return none }
   if hint_size == 0 and hinted_way != puzzle.solution { return none }
-  Plan { puzzle, cards, hinted_way, hint_size }
+  if not can_all_go(crossed_out, puzzle) or not avoids(cards, crossed_out) { return none }
+  if shows_crossing and crossed_out.is_empty() { return none }
+
+  // The last hint's way is nearly always open, which saves a search.
+  if not avoids(hinted_way, crossed_out)
+      and not puzzle.ways_from([]).any(way => avoids(way, crossed_out)) {
+    return none
+  }
+
+  Plan { puzzle, cards, hinted_way, hint_size, crossed_out, shows_crossing }
 }
 
 // The player's changes all come through here. Returns false if the new row isn't allowed.

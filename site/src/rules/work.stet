@@ -3,12 +3,27 @@ import json { Json }
 import ./plan { Plan }
 import ./puzzle { Card, Puzzle, gestures_of, is_legal_row }
 
-// A try is a row that was walked to its end. The hint's fields are a Plan's.
-pub data Work { row: List<Card>, tries: List<List<Card>>, hinted_way: List<Card>, hint_size: Int }
+// A try is a row that was walked to its end. The fields after the tries are a Plan's.
+pub data Work {
+  row: List<Card>,
+  tries: List<List<Card>>,
+  hinted_way: List<Card>,
+  hint_size: Int,
+  crossed_out: List<Card> = [],
+  shows_crossing: Bool = false,
+}
+
 pub Work is Json { is_saved = true }
 
 pub fn Work.of(plan: Plan, tries: [List<Card>]) -> Work {
-  Work { row: plan.cards, tries, hinted_way: plan.hinted_way, hint_size: plan.hint_size }
+  Work {
+    row: plan.cards,
+    tries,
+    hinted_way: plan.hinted_way,
+    hint_size: plan.hint_size,
+    crossed_out: plan.crossed_out,
+    shows_crossing: plan.shows_crossing,
+  }
 }
 
 // The plan to go on with, or none if the village's rules don't allow this work.
@@ -24,12 +39,13 @@ pub fn Work.resume(self, puzzle: Puzzle) -> Plan? {
     }
   }
 
-  // Hints are only offered after a wrong turn.
+  // Help is only offered after a wrong turn.
   claim if result is some(plan) and plan.hint_size > 0 { @tries.size > 0 }
+  claim if result is some(plan) and plan.crossed_out.size > 0 { @tries.size > 0 }
 
   if not @tries.all(row => is_wrong_turn(row, puzzle)) { return none }
-  if @hint_size > 0 and @tries.is_empty() { return none }
-  Plan.checked(puzzle, @row, @hinted_way, @hint_size)
+  if (@hint_size > 0 or @crossed_out.size > 0) and @tries.is_empty() { return none }
+  Plan.checked(puzzle, @row, @hinted_way, @hint_size, @crossed_out, @shows_crossing)
 }
 
 fn is_wrong_turn(row: [Card], puzzle: Puzzle) -> Bool {
@@ -44,6 +60,6 @@ pub proof fn comes_back_as_it_was_left(plan: Plan, tries: [List<Card>]) {
       and not plan.puzzle.is_way(row)
   }
 
-  require plan.hint_size == 0 or tries.size > 0
+  require (plan.hint_size == 0 and plan.crossed_out.is_empty()) or tries.size > 0
   claim Work.of(plan, tries).resume(plan.puzzle) == some(plan)
 }
