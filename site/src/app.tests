@@ -71,7 +71,7 @@ test "a phone held sideways shows the village and the controls together" {
   mime(tab, [4, 0, 2, 5, 1])
   expect_to_fit(tab, 844, 390)
   direct(tab, [])
-  expect tab.texts(css(".actions button")) == ["Start over", "Hint"]
+  expect tab.texts(css(".actions button")) == ["Start over", "Hint", "One fewer"]
   expect_to_fit(tab, 844, 390)
 
   // The story's last line needs a scroll, and the village stays in view to show what they saw.
@@ -90,7 +90,7 @@ test "an upright phone shows the village with the controls, and with the story's
   expect_to_fit(tab, width, height)
   direct(tab, [])
   expect headline(tab) == "A fine stream, but not the waterwheel."
-  expect tab.texts(css(".actions button")) == ["Start over", "Hint"]
+  expect tab.texts(css(".actions button")) == ["Start over", "Hint", "One fewer"]
   expect_to_fit(tab, width, height)
   expect tab.bounding_boxes(css(".tile, .primary")).all(it => it.height >= 44.0)
   if width == 390 { expect tab.bounding_box(css(".scene")).width >= 240.0 }

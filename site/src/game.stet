@@ -36,6 +36,7 @@ pub live turns_done: List<Turn> = List.filled_by(@cue.legs_done(), turns_at).fla
 pub live can_arrange = @phase is :planning | :lost
 pub live is_settling = @phase is :lost | :arrived and settle.running
 pub live can_hint = @can_arrange and not @walks.is_empty()
+pub live can_cross_out = @can_hint and @plan.has_spare()
 live has_painting = album.walks_in(@id) is not none
 
 // The walk that's shown is the rules' own, for the row that's laid out.
@@ -147,6 +148,13 @@ pub fn take_back(card: Card) { arrange(@plan.cards.filter(it => it != card)) }
 pub fn hint() {
   if not @can_hint { return }
   @plan.take_hint()
+  call_back()
+  keep_work()
+}
+
+pub fn cross_out() {
+  if not @can_cross_out { return }
+  @plan.cross_out()
   call_back()
   keep_work()
 }

@@ -30,8 +30,10 @@ pub fn press(event: KeyEvent) {
   if event.repeat and game.is_settling { game.settle() }
   order = @listener.press(event, commands) else return
   match order {
-    :mime(stroke) =>
-      game.add(unused_card(game.plan.puzzle.hand, game.plan.cards, stroke) else return)
+    :mime(stroke) => {
+      spent = game.plan.cards + game.plan.crossed_out
+      game.add(unused_card(game.plan.puzzle.hand, spent, stroke) else return)
+    }
     :take_back => game.take_back(game.plan.cards.last() else return)
     :go_on => game.go_on()
   }

@@ -29,6 +29,12 @@ pub fn row(tab: BrowserTab) -> List<Text> {
   attributes(tab, ".slots li", "data-stroke", inside: ".stroke")
 }
 
+// The cards of the hand that read as crossed out, counting from 0.
+pub fn crossed_out(tab: BrowserTab) -> List<Int> {
+  labels = attributes(tab, ".hand button", "aria-label")
+  List.filled_by(labels.size, card => card).filter(card => labels[card].ends_with("crossed out"))
+}
+
 // Mimes the cards, sends the traveler off, and waits until they stop and the buttons are ready.
 pub fn direct(tab: BrowserTab, cards: [Int]) {
   tab.set_frame_rate(10)
@@ -41,6 +47,8 @@ pub fn direct(tab: BrowserTab, cards: [Int]) {
 }
 
 pub fn headline(tab: BrowserTab) -> Text { tab.texts(css(".headline")).join("") }
+
+pub fn detail(tab: BrowserTab) -> Text { tab.texts(css(".detail")).join("") }
 
 // The thing that each traveler is drawn nearest to.
 pub fn places(tab: BrowserTab) -> List<Text> {

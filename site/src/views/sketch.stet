@@ -1,6 +1,6 @@
 // Each traveler's sketch of the place that they want.
 import ../game { Turn }
-import ../rules/puzzle { Role }
+import ../rules/puzzle { Role, gestures_of }
 import ../rules/things { Thing }
 import ../shelf
 import ./ink { Portrait }
@@ -78,6 +78,7 @@ fn place_name(turn: Turn) -> Text {
 }
 
 fn detail() -> Text {
+  if game.plan.shows_crossing and game.phase != :arrived { return crossing() }
   home = game.plan.puzzle.home()
   match game.phase {
     :planning if game.plan.shows_hint() and game.plan.is_full() =>
@@ -93,5 +94,24 @@ fn detail() -> Text {
     :lost if home is not none => "Change your directions to call them back."
     :lost => "Change your directions to call them back. A wrong turn can be part of the way."
     :arrived => "They bow their thanks, and the footprints dry."
+  }
+}
+
+// This stays up until the row changes, so it adds whatever else can't wait.
+fn crossing() -> Text {
+  hand = game.plan.puzzle.hand
+  gone = gestures_of(game.plan.crossed_out, hand)
+  stroke = gone[gone.size - 1]
+  which = match (hand.count(it => it == stroke), gone.count(it => it == stroke)) {
+    (1, _) => "the"
+    (_, 1) => "one"
+    else => "the other"
+  }
+
+  "A passing neighbor crosses out {which} {stroke.label}." + match game.phase {
+    :planning if shelf.has_failed => " This browser isn't saving your work."
+    :planning if game.plan.shows_hint() and game.plan.is_full() => " Your row is the whole way."
+    :lost => " Change your directions to call them back."
+    else => ""
   }
 }

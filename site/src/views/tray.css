@@ -18,6 +18,11 @@ h2 small { margin-left: 0.5em; font-size: 0.85rem; letter-spacing: 0; text-trans
 .hand .tile:hover { translate: 0 -2px }
 .hand .tile[aria-disabled=true] { background: none; box-shadow: none; opacity: 0.18; translate: none }
 
+/* A card that's in use fades altogether, and one that's crossed out fades under its cross. */
+.hand .tile.crossed-out[aria-disabled=true] { position: relative; opacity: 1 }
+.crossed-out :global(.lone-stroke) { opacity: 0.4 }
+.cross { position: absolute; inset: 0; width: 100%; height: 100% }
+
 .slots { display: grid }
 .slots > :global(*) { grid-area: 1 / 1 }
 .slot { display: grid; place-items: center; border: 1px dashed #a79c86; color: var(--faded-ink) }
@@ -42,7 +47,7 @@ h2 small { margin-left: 0.5em; font-size: 0.85rem; letter-spacing: 0; text-trans
 .locked { pointer-events: none }
 
 .actions { display: flex; gap: 0.5rem }
-.actions button { min-height: 2.75rem; font-size: 1rem }
+.actions button { min-height: 2.75rem; font-size: 1rem; white-space: nowrap }
 .actions .primary { flex: 1; font-size: 1.1rem }
 .actions button:not(.primary) { background: var(--paper); box-shadow: var(--lift) }
 

@@ -1,11 +1,12 @@
 // The gestures that there are to spend, and the row that they go in.
 import icons { Icon }
 import extra/sortable { Move, Sortable }
+import ../art/paint { daubs }
 import ../game
 import ../rules/puzzle { Card }
 import ../rules/seeding { last_village }
 import ../saving { save_painting }
-import ./ink { Glyph }
+import ./ink { Glyph, Layers }
 
 pub view Tray() {
   <section class="tray">
@@ -22,6 +23,9 @@ pub view Tray() {
       </button>
       if game.can_hint {
         <button disabled={game.is_settling} on.click={game.hint()}>"Hint"</button>
+      }
+      if game.can_cross_out {
+        <button disabled={game.is_settling} on.click={game.cross_out()}>"One fewer"</button>
       }
       if game.phase == :arrived {
         <button
@@ -70,19 +74,29 @@ view Hand() {
     <h2 id="hand-title">"Your gestures"</h2>
     <div class="tiles">
       for card, stroke in game.plan.puzzle.hand key card {
+        is_crossed_out = game.plan.crossed_out.has(card)
+
         // A spent card isn't disabled outright, since that would drop the keyboard's focus.
         <button
           class="plain tile"
+          class.crossed-out={is_crossed_out}
           data-mimes={stroke.name}
-          aria-label="Mime the {stroke.label}"
-          aria-disabled={game.plan.cards.has(card) or not game.can_arrange}
+          aria-label={if is_crossed_out { "The {stroke.label}, crossed out" } else { "Mime the {stroke.label}" }}
+          aria-disabled={is_crossed_out or game.plan.cards.has(card) or not game.can_arrange}
           on.click={game.add(card)}
         >
           <Glyph stroke={stroke}/>
+          if is_crossed_out { <Cross/> }
         </button>
       }
     </div>
   </div>
+}
+
+view Cross() {
+  <svg class="cross" viewBox="-50 -50 100 100" aria-hidden="true">
+    <Layers layers={[daubs(:vermilion, "M -36 -36 Q 2 -4 37 36 M 36 -37 Q -3 -3 -36 36", 9)]}/>
+  </svg>
 }
 
 fn reorder(move: Move<Card>) {
