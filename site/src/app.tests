@@ -1,5 +1,5 @@
 import test_tabs { BoundingBox, BrowserTab, css, open_tab, wait }
-import ./playing { direct, distance_to, headline, mime, send, spell }
+import ./playing { crossed_out, detail, direct, distance_to, headline, mime, row, send, spell }
 
 with test_tabs
 
@@ -154,6 +154,32 @@ test "both sketches, the village and the controls are in view, in each window an
   direct(tab, [])
   expect headline(tab) == "The moon gate and the waterwheel, just like the sketches!"
   expect_to_fit_every_window(tab)
+}
+
+test "the line that says which gesture went fits in each window, with the longest headlines" {
+  set_time_limit(600s)
+  (address, keys) = each(("500", "calcr"), ("139&travelers=2", "aolco"))
+  tab = open_tab("/?village={address}")
+  send(tab, keys)
+  tab.set_storage_full(true)
+  tab.click("One fewer")
+  direct(tab, [])
+  expect detail(tab).contains("crosses out") and detail(tab).contains("Your work isn't saved.")
+  expect_to_fit_every_window(tab)
+}
+
+test "a small phone has room for One fewer" {
+  set_time_limit(120s)
+  (width, height) = each((390, 664), (360, 640))
+  tab = open_tab("/?village=30&travelers=2")
+  tab.resize(width, height)
+  send(tab, "a")
+  expect tab.texts(css(".actions button")) == ["Start over", "Hint", "One fewer"]
+  expect tab.bounding_boxes(css(".actions button")).all(it => it.height >= 44.0)
+  expect_to_fit(tab, width, height)
+  tab.click("One fewer")
+  expect crossed_out(tab) == [1] and row(tab) == ["arch"]
+  expect_to_fit(tab, width, height)
 }
 
 fn is_in_window(box: BoundingBox, height: Int) -> Bool {

@@ -258,14 +258,14 @@ test "the line says which gesture went until the row changes, and what else can'
   playing.send(tab, "r")
   tab.set_storage_full(true)
   one_fewer(tab)
-  expect detail(tab) == "{went} This browser isn't saving your work."
+  expect detail(tab) == "{went} Your work isn't saved."
   tab.set_storage_full(false)
   direct(tab, [])
-  expect detail(tab) == "{went} Change your directions to call them back."
+  expect detail(tab) == went
   expect hinted_row(tab) == ["arch"] and detail(tab) == shows_beginning
   expect hinted_row(tab) == ["arch", "arch"] and detail(tab) == shows_whole_way
   one_fewer(tab)
-  expect detail(tab) == "A passing neighbor crosses out the ripple. Your row is the whole way."
+  expect detail(tab) == "A passing neighbor crosses out the ripple. This is the whole way."
   direct(tab, [])
   expect detail(tab) == "They bow their thanks, and the footprints dry."
 }

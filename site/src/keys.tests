@@ -1,4 +1,4 @@
-import test_tabs { open_tab, wait }
+import test_tabs { css, open_tab, wait }
 import ./playing { headline, row }
 
 with test_tabs
@@ -21,6 +21,7 @@ test "the help lists the keys, which do nothing while it's open" {
   tab.click("How to play")
   expect tab.is_visible("Take back the last gesture")
   expect tab.is_visible("Both follow every gesture,")
+  expect tab.has_text(css("dialog"), "One fewer gives less away: each press crosses out a card")
   tab.press("a")
   tab.press("escape")
   expect row(tab) == [] and not tab.is_visible("Take back the last gesture")

@@ -42,6 +42,13 @@ pub view Help(on.close) {
     <p>
       "Try as often as you like. After a walk, point at a line of its story to see what they saw."
     </p>
+    <p>
+      "After a wrong turn, a passing neighbor can help. "
+      <b>"Hint"</b>
+      " lays out the next gesture. "
+      <b>"One fewer"</b>
+      " gives less away: each press crosses out a card that you can do without, until the rest just fill the row. A crossed-out card can't be used, even if you start over."
+    </p>
     <h3>"Two travelers"</h3>
     <div class="pair">
       for role in Role.all { <Likeness role={role}/> }

@@ -108,10 +108,13 @@ fn crossing() -> Text {
     else => "the other"
   }
 
-  "A passing neighbor crosses out {which} {stroke.label}." + match game.phase {
-    :planning if shelf.has_failed => " This browser isn't saving your work."
-    :planning if game.plan.shows_hint() and game.plan.is_full() => " Your row is the whole way."
-    :lost => " Change your directions to call them back."
-    else => ""
+  news = if shelf.has_failed {
+    " Your work isn't saved."
+  } else if game.phase == :planning and game.plan.shows_hint() and game.plan.is_full() {
+    " This is the whole way."
+  } else {
+    ""
   }
+
+  "A passing neighbor crosses out {which} {stroke.label}.{news}"
 }

@@ -50,6 +50,7 @@ h2 small { margin-left: 0.5em; font-size: 0.85rem; letter-spacing: 0; text-trans
 .actions button { min-height: 2.75rem; font-size: 1rem; white-space: nowrap }
 .actions .primary { flex: 1; font-size: 1.1rem }
 .actions button:not(.primary) { background: var(--paper); box-shadow: var(--lift) }
+.actions .gone { visibility: hidden; transition: none }
 
 @media (orientation: portrait), (max-width: 640px), (max-height: 500px) {
   .tray { --tile: min(2.9rem, 13.4vw); --between: 0.4rem; gap: 0.45rem }

@@ -24,8 +24,14 @@ pub view Tray() {
       if game.can_hint {
         <button disabled={game.is_settling} on.click={game.hint()}>"Hint"</button>
       }
-      if game.can_cross_out {
-        <button disabled={game.is_settling} on.click={game.cross_out()}>"One fewer"</button>
+      if game.can_cross_out or (game.can_hint and cross_out.running) {
+        <button
+          class.gone={not game.can_cross_out}
+          disabled={game.is_settling}
+          on.click={cross_out()}
+        >
+          "One fewer"
+        </button>
       }
       if game.phase == :arrived {
         <button
@@ -56,6 +62,15 @@ pub view Tray() {
   </section>
 }
 
+// After the last press the button's place stays empty for a moment, or Hint would slide under a
+// press too many.
+action cross_out() {
+  restart if running
+
+  game.cross_out()
+  await sleep(750ms)
+}
+
 fn next_step() -> Str {
   match game.phase {
     :planning => "Send them off"
@@ -81,7 +96,13 @@ view Hand() {
           class="plain tile"
           class.crossed-out={is_crossed_out}
           data-mimes={stroke.name}
-          aria-label={if is_crossed_out { "The {stroke.label}, crossed out" } else { "Mime the {stroke.label}" }}
+          aria-label={
+            if is_crossed_out {
+              "The {stroke.label}, crossed out"
+            } else {
+              "Mime the {stroke.label}"
+            }
+          }
           aria-disabled={is_crossed_out or game.plan.cards.has(card) or not game.can_arrange}
           on.click={game.add(card)}
         >

@@ -1,5 +1,5 @@
 import test_tabs { BrowserTab, css, open_tab, wait }
-import ../playing { attributes, headline, mime, row }
+import ../playing { attributes, crossed_out, headline, mime, row, send }
 
 with test_tabs
 
@@ -82,7 +82,7 @@ test "a late press that was meant to hurry does nothing, whichever button it lan
   tab.click("Send them off")
 
   // The smaller buttons appear at the right end of the main one.
-  tab.point_at(css(".actions"), each(100.0, 285.0, 340.0), 20)
+  tab.point_at(css(".actions"), each(100.0, 215.0, 285.0, 340.0), 20)
   hurry_past_the_end(tab, 2, () => {
     tab.pointer_down()
     tab.pointer_up()
@@ -90,9 +90,40 @@ test "a late press that was meant to hurry does nothing, whichever button it lan
   })
 
   expect headline(tab) == ending.headline and row(tab) == ending.row and tab.downloads().is_empty()
+  expect crossed_out(tab) == []
   wait(1s)
   tab.click(css(".primary"))
   expect row(tab) == []
+}
+
+test "a press too many on One fewer lands on nothing, and then the buttons close up" {
+  set_time_limit(120s)
+  tab = open_tab("/?village=12")
+  send(tab, "a")
+  (hint, last) = (tab.bounding_box("Hint"), tab.bounding_box("One fewer"))
+  tab.point_at("One fewer", each(5.0, last.width - 5.0), 20)
+  for _ in 0..3 {
+    tab.pointer_down()
+    tab.pointer_up()
+    wait(200ms)
+  }
+
+  expect crossed_out(tab) == [5] and row(tab) == ["arch"] and tab.is_visible("Send them off")
+  expect not tab.is_visible("One fewer") and tab.bounding_box("Hint") == hint
+  wait(1s)
+  expect tab.texts(css(".actions button")) == ["Send them off", "Hint"]
+  expect tab.bounding_box("Hint").x > last.x
+}
+
+test "a gesture that's lifted when its card is crossed out doesn't come back" {
+  set_time_limit(120s)
+  tab = open_tab("/?village=12")
+  send(tab, "aor")
+  tab.press_in("Move ring", "space")
+  tab.press("right")
+  tab.click("One fewer")
+  wait(1s)
+  expect crossed_out(tab) == [5] and row(tab) == ["arch", "ripple"]
 }
 
 test "a gesture that's still lifted goes back to its place when the traveler sets off" {
