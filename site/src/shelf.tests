@@ -1,7 +1,7 @@
 import json
 import random
 import test_tabs { BrowserTab, css, open_tab, wait }
-import ./playing { direct, headline, mime, row, spell }
+import ./playing { crossed_out, detail, direct, headline, mime, row, spell }
 import ./rules/plan { Plan }
 import ./rules/puzzle { Card }
 import ./rules/seeding { Party, PuzzleId }
@@ -75,12 +75,17 @@ test "work with a card used twice gives just its own village a fresh sheet" {
 
 const saved_work = `{"row":[2],"tries":[[0]],"hinted_way":[0,1],"hint_size":1}`
 
-// Each part is in turn of the wrong kind or out of range, and then there's a try that arrives.
+// Each part is in turn of the wrong kind or out of range. Then cards are crossed out that can't be,
+// and then there's a try that arrives.
 fn spoiled_works() -> List<Text> {
   odd = ["null", `"x"`, "-1", "99999999999999999999", "[9]", "[[]]"]
   ["[2]", "[[0]]", "[0,1]", "1"].flat_map(
     part => odd.map(it => saved_work.replace(":{part}", ":{it}"))
-  ) + [saved_work.replace("[[0]]", "[[0,1]]"), saved_work.first_bytes(30), "", `{}`]
+  )
+    + ["[0]", "[2]", "[3,3]", "[9]", `"x"`].map(
+      it => saved_work.replace("}", ",\"crossed_out\":{it}}")
+    )
+    + [saved_work.replace("[[0]]", "[[0,1]]"), saved_work.first_bytes(30), "", `{}`]
 }
 
 test "work that can't be read or isn't allowed gives a fresh sheet, which is kept in its turn" {
@@ -89,6 +94,7 @@ test "work that can't be read or isn't allowed gives a fresh sheet, which is kep
   tab.store(:local, "work/1", saved_work)
   tab.reload()
   expect row(tab) == ["ripple"] and tab.is_visible("Hint")
+  expect crossed_out(tab) == [] and tab.is_visible("One fewer")
   for text in spoiled_works() {
     tab.store(:local, "work/1", text)
     tab.reload()
@@ -172,14 +178,22 @@ fn Drawer.open(self, id: PuzzleId) -> Desk {
   @paintings.get(id) else @unfinished.get(id) else fresh(id)
 }
 
+// A painting opens with the whole hand.
 fn Drawer.put(edit self, desk: Desk) {
-  if desk.is_done { @paintings[desk.id] = desk } else { @unfinished[desk.id] = desk }
+  if desk.is_done {
+    var plan = Plan(desk.plan.puzzle)
+    expect plan.arrange(desk.plan.cards)
+    @paintings[desk.id] = Desk { ..desk, plan }
+  } else {
+    @unfinished[desk.id] = desk
+  }
 }
 
 type Move =
   | add(Card)
   | take_back
   | hint
+  | cross_out
   | send
   | send_and_leave
   | reload
@@ -209,7 +223,7 @@ fn play(move: Move, tab: BrowserTab, edit desk: Desk, edit drawer: Drawer) {
       tab.click("Paint it again")
       desk = fresh(desk.id)
     }
-    :add(card) if not desk.plan.cards.has(card) => {
+    :add(card) if not (desk.plan.cards + desk.plan.crossed_out).has(card) => {
       mime(tab, [card])
       if desk.plan.arrange(desk.plan.cards + [card]) { drawer.put(desk) }
     }
@@ -221,6 +235,11 @@ fn play(move: Move, tab: BrowserTab, edit desk: Desk, edit drawer: Drawer) {
     :hint if not desk.walks.is_empty() => {
       tab.click("Hint")
       desk.plan.take_hint()
+      drawer.put(desk)
+    }
+    :cross_out if not desk.walks.is_empty() and desk.plan.has_spare() => {
+      tab.click("One fewer")
+      desk.plan.cross_out()
       drawer.put(desk)
     }
     :send if tab.is_enabled(css(".primary")) and tab.is_visible("Send them off") => {
@@ -245,7 +264,10 @@ fn expect_to_show(tab: BrowserTab, desk: Desk) {
   expect tab.count(css(".old-walk")) == min(desk.walks.size, 4) * desk.plan.puzzle.errands().size
   expect tab.is_visible(css(".inscription")) == desk.is_done
   expect tab.is_visible("Hint") == (not desk.is_done and not desk.walks.is_empty())
-  if tab.is_visible("Send them off") {
+  expect tab.is_visible("One fewer") == (tab.is_visible("Hint") and desk.plan.has_spare())
+  expect crossed_out(tab) == desk.plan.crossed_out.sorted()
+  expect detail(tab).contains("crosses out") == (desk.plan.shows_crossing and not desk.is_done)
+  if tab.is_visible("Send them off") and not desk.plan.shows_crossing {
     expect tab.has_text(css(".detail"), "neighbor") == desk.plan.shows_hint()
   }
 }
@@ -304,6 +326,15 @@ test "whatever two tabs do, neither of a village's puzzles changes the other's p
   expect_as_in_the_model(moves + [:switch])
 }
 
+test "whatever two tabs do, each puzzle keeps the cards that were crossed out in its latest work" {
+  set_time_limit(300s)
+  var rng = random.new(each(1..=4))
+  with_crossing = deck + [:switch, :cross_out, :cross_out, :cross_out]
+  var moves: List<Move> = [:add(0), :send]
+  for _ in 0..40 { moves.push(with_crossing[rng.below(with_crossing.size)]) }
+  expect_as_in_the_model(moves)
+}
+
 // Drawn moves are seldom this lucky.
 const long_games: List<List<Move>> = [
   // The later change is kept, whether it's to the row, a hint or a try. Opening isn't a change.
@@ -322,6 +353,16 @@ const long_games: List<List<Move>> = [
   ],
   // A painting for one leaves the work for two, and doesn't stop more of it from being kept.
   [:switch, :add(0), :send, :switch, :add(2), :add(0), :add(1), :send, :switch, :hint],
+  // Two tabs cross out different cards, and the later one's row and hand are kept together.
+  [
+    :add(3), :send, :change_tab, :reload, :take_back, :add(2), :cross_out, :change_tab, :cross_out,
+    :change_tab, :reload, :hint,
+  ],
+  // What's crossed out in a repainting is dropped with it.
+  [
+    :add(0), :send, :cross_out, :hint, :hint, :hint, :send, :reload, :send, :add(0), :send,
+    :cross_out,
+  ],
 ]
 
 test "longer games go as they do in the model" {
