@@ -10,7 +10,7 @@ import ../journey { Cue }
 import ../rules/puzzle { Card }
 import ../rules/things { marks }
 import ../rules/village { Leg }
-import ./survey { Survey }
+import ./survey { Labels, Survey }
 import ./walker { AirStroke, Traveler, air_scale, in_the_air }
 
 pub view Stage(sheet: Sheet) {
@@ -67,6 +67,13 @@ pub view Stage(sheet: Sheet) {
       mark = @poses[who].at + @question_places[who]
       <text class="puzzled" data-role={actor.role.name} x={mark.x} y={mark.y + 14.0}>"?"</text>
     }
+  }
+  if game.cue.act is :look | :walk {
+    if @actors is [alone] {
+      <Labels village={@village} leg={alone.legs[game.cue.leg]} sheet={sheet}/>
+    }
+  } else if game.studied is some(turn) {
+    <Labels village={@village} leg={turn.leg} sheet={sheet} standing={@poses.map(it => it.at)}/>
   }
 }
 

@@ -1,4 +1,5 @@
 // What the traveler saw as they chose. A circle widens until it meets a match that's in sight.
+import ../art/labels
 import ../art/sheet { Sheet }
 import ../art/vector { Vector }
 import ../rules/reasons { Candidate, candidates }
@@ -31,9 +32,21 @@ view SightLine(eye: Vector, target: Vector, candidate: Candidate) {
 
   <g class="sight-line {candidate.verdict.name}">
     <path d="M {(eye + @gap).svg()} L {(target - @gap).svg()}"/>
-    <text x={target.x} y={target.y - 58.0}>
-      if candidate.verdict == :hidden { "hidden" } else { "{candidate.paces} paces" }
-    </text>
+  </g>
+}
+
+// These are apart from their diagram, which lies on the ground, so that they can go on top of
+// everything. They keep off anyone whose feet are in `standing`.
+pub view Labels(village: Village, leg: Leg, sheet: Sheet, standing: [Vector] = []) {
+  live matches = candidates(village, leg)
+  live places = labels.place_each(@matches.map(it => it.landmark.at), standing, village, sheet)
+
+  <g class="labels">
+    for i, candidate in @matches key candidate.landmark.thing {
+      <text class={candidate.verdict.name} x={@places[i].x} y={@places[i].y + 8.0}>
+        if candidate.verdict == :hidden { "hidden" } else { "{candidate.paces} paces" }
+      </text>
+    }
   </g>
 }
 

@@ -1,5 +1,5 @@
 import test_tabs { BrowserTab, css, open_tab, wait }
-import ../playing { attributes, direct, distance_to, headline, mime }
+import ../playing { attributes, direct, distance_to, headline, mime, send }
 
 with test_tabs
 
@@ -11,12 +11,12 @@ test "a lost traveler's last choice is drawn, and the diary shows any other" {
   tab = open_tab("/")
   direct(tab, [3, 0])
   expect circle(tab) == ["540", "255", "460"]
-  expect tab.texts(css(".sight-line text")) == ["hidden", "31 paces"]
-  expect tab.attribute(css(".sight-line.hidden text"), "x") == "700"
+  expect tab.texts(css(".labels text")) == ["hidden", "31 paces"]
+  expect tab.attribute(css(".labels .hidden"), "x") == "700"
 
   tab.click(css(".diary li:first-child button"))
   expect circle(tab) == ["130", "580", "523"]
-  expect tab.texts(css(".sight-line text")) == ["35 paces"]
+  expect tab.texts(css(".labels text")) == ["35 paces"]
 
   tab.click("Start over")
   expect tab.count(css(".survey")) == 0
@@ -70,4 +70,28 @@ test "a gesture that matches nothing in sight gets a shrug, and a reason" {
   expect distance_to(tab, 130, 434) == 0.0 and tab.count(css(".puzzled")) == 1
   expect tab.has_text(css(".why"), "There was no peak in sight. Trees hid the ")
   expect tab.count(css(".sight-line.hidden")) == tab.count(css(".sight-line"))
+}
+
+test "a label steps aside for a traveler, and is drawn over everything" {
+  set_time_limit(120s)
+  (width, height) = each((390, 664), (360, 640), (1280, 800))
+  tab = open_tab("/?village=30&travelers=2")
+  tab.resize(width, height)
+  send(tab, "a")
+  expect tab.texts(css(".labels text")) == ["18 paces", "43 paces", "52 paces"]
+  expect tab.count(css(".wet-prints ~ .traveler ~ .air ~ .labels:last-child")) == 1
+  label = tab.bounding_box(css(".labels .picked"))
+  figures = tab.bounding_boxes(css(".traveler"))
+  expect figures.size == 2 and not figures.any(it => it.overlaps(label))
+}
+
+test "one who walks alone has labels on the way, and two have none" {
+  travelers = each(1, 2)
+  tab = open_tab("/?village=30&travelers={travelers}")
+  tab.set_frame_rate(10)
+  mime(tab, [0])
+  tab.click("Send them off")
+  wait(2s)
+  expect tab.count(css(".reach")) == travelers
+  expect tab.count(css(".labels:last-child text")) == if travelers == 1 { 3 } else { 0 }
 }
