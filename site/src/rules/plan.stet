@@ -94,6 +94,11 @@ pub fn Plan.arrange(edit self, cards: [Card]) -> Bool {
 fn Plan.is_open(self, way: [Card]) -> Bool { @puzzle.is_way(way) and avoids(way, @crossed_out) }
 
 fn Plan.open_ways_from(self, beginning: [Card]) -> List<List<Card>> {
+  claim every way in result { @is_open(way) }
+  claim every way: List<Card> {
+    if @is_open(way) and way.starts_with(beginning) { result.has(way) }
+  }
+
   @puzzle.ways_from(beginning).filter(way => avoids(way, @crossed_out))
 }
 
@@ -187,23 +192,47 @@ pub fn Plan.cross_out(edit self) {
   claim identical(@puzzle, old @puzzle)
   claim @hinted_way == old @hinted_way and @hint_size == old @hint_size
 
-  spare = @spare_card()
+  ways = @open_ways_from([])
+  kept = right_beginning(@cards, ways)
+  spare = @spare_card(kept, ways)
+  proof keeps_beginning(@cards, kept, spare)
   @cards = @cards.filter(card => card != spare)
   @crossed_out.push(spare)
   @shows_crossing = true
 }
 
-// A card that one of the ways nearest to the row does without.
-fn Plan.spare_card(self) -> Card {
-  ways = @open_ways_from([])
-  kept = ways.map(way => @cards.common_prefix(way).size).max()
-    else panic("the village has no way across")
-  nearest = ways.filter(way => @cards.common_prefix(way).size == kept)
+// As much of the row as one of these ways begins with.
+fn right_beginning(row: [Card], ways: [List<Card>]) -> List<Card> {
+  claim row.starts_with(result)
+  claim every way in ways { row.common_prefix(way).size <= result.size }
+
+  nearest =
+    ways.max_by(way => row.common_prefix(way).size) else panic("the village has no way across")
+  row.common_prefix(nearest)
+}
+
+// A card that one of the ways with this beginning does without.
+fn Plan.spare_card(self, beginning: [Card], ways: [List<Card>]) -> Card {
+  claim 0 <= result < @puzzle.hand.size and not @crossed_out.has(result)
+  claim any way in ways { way.starts_with(beginning) and not way.has(result) }
+
   List
       .filled_by(@puzzle.hand.size, card => card)
-      .filter(card => not @crossed_out.has(card) and nearest.any(way => not way.has(card)))
+      .filter(
+        card => not @crossed_out.has(card)
+          and ways.any(way => way.starts_with(beginning) and not way.has(card))
+      )
       .max_by(card => @ease_of_losing(card, ways))
     else panic("a way needs more cards than the row holds")
+}
+
+proof fn keeps_beginning(row: [Card], beginning: [Card], spare: Card) {
+  require row.starts_with(beginning) and not beginning.has(spare)
+  claim row.filter(card => card != spare).starts_with(beginning)
+
+  filter_all(beginning, card => card != spare)
+  filter_join(beginning, row[beginning.size..], card => card != spare)
+  prove beginning + row[beginning.size..] == row
 }
 
 // It's best to keep the last hint's way, then every way, and then as much of the row's front as
