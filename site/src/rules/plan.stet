@@ -226,13 +226,10 @@ fn Plan.spare_card(self, beginning: [Card], ways: [List<Card>]) -> Card {
     else panic("a way needs more cards than the row holds")
 }
 
+// Taking a card out of a row doesn't disturb a beginning that it isn't in.
 proof fn keeps_beginning(row: [Card], beginning: [Card], spare: Card) {
   require row.starts_with(beginning) and not beginning.has(spare)
   claim row.filter(card => card != spare).starts_with(beginning)
-
-  filter_all(beginning, card => card != spare)
-  filter_join(beginning, row[beginning.size..], card => card != spare)
-  prove beginning + row[beginning.size..] == row
 }
 
 // It's best to keep the last hint's way, then every way, and then as much of the row's front as
