@@ -47,9 +47,9 @@ h2 small { margin-left: 0.5em; font-size: 0.85rem; letter-spacing: 0; text-trans
 .locked { pointer-events: none }
 
 .actions { display: flex; gap: 0.5rem }
-.actions button { min-height: 2.75rem; font-size: 1rem; white-space: nowrap }
+.actions button { min-height: 2.75rem; font-size: 1rem }
 .actions .primary { flex: 1; font-size: 1.1rem }
-.actions button:not(.primary) { background: var(--paper); box-shadow: var(--lift) }
+.actions button:not(.primary) { flex: none; background: var(--paper); box-shadow: var(--lift) }
 .actions .gone { visibility: hidden; transition: none }
 
 @media (orientation: portrait), (max-width: 640px), (max-height: 500px) {
