@@ -10,9 +10,8 @@ import threading
 import zlib
 
 
-def photograph(markup, width, height):
-    """Shows a page beside the built site. Returns its PNG, and the last JSON that it posted."""
-    posted = [None]
+def serve(markup="", posted=None):
+    """Serves the built site, with `markup` at /frames. Returns its address."""
 
     class Site(http.server.SimpleHTTPRequestHandler):
         def __init__(self, *args):
@@ -36,14 +35,24 @@ def photograph(markup, width, height):
 
     server = http.server.ThreadingHTTPServer(("127.0.0.1", 0), Site)
     threading.Thread(target=server.serve_forever, daemon=True).start()
-    chromium = os.environ.get("CHROME") or os.environ.get("CHROME_PATH") or shutil.which("chromium")
+    return f"http://127.0.0.1:{server.server_port}"
+
+
+def chromium(folder):
+    program = os.environ.get("CHROME") or os.environ.get("CHROME_PATH") or shutil.which("chromium")
+    return [program, "--headless", "--no-sandbox", "--disable-background-networking",
+            f"--user-data-dir={folder}"]
+
+
+def photograph(markup, width, height):
+    """Shows a page beside the built site. Returns its PNG, and the last JSON that it posted."""
+    posted = [None]
+    origin = serve(markup, posted)
     with tempfile.TemporaryDirectory(ignore_cleanup_errors=True) as folder:
         # The spare height is for the browser's own bars.
         subprocess.run(
-            [chromium, "--headless", "--no-sandbox", "--disable-background-networking",
-             f"--user-data-dir={folder}", f"--window-size={width},{height + 200}",
-             "--virtual-time-budget=3000", f"--screenshot={folder}/page.png",
-             f"http://127.0.0.1:{server.server_port}/frames"],
+            [*chromium(folder), f"--window-size={width},{height + 200}",
+             "--virtual-time-budget=3000", f"--screenshot={folder}/page.png", f"{origin}/frames"],
             check=True, capture_output=True, timeout=180,
         )
         with open(f"{folder}/page.png", "rb") as file:
