@@ -53,6 +53,12 @@ pub live painted: List<PuzzleId> = Party.all
   .flat_map(party => entries_for(party).map(it => PuzzleId { village: it.village, party }))
   .sorted_by(it => it.village)
 
+// A page that's revived hears of other pages' saves late, if at all.
+pub fn read_again() {
+  @for_one.read_again()
+  @for_two.read_again()
+}
+
 // Returns false if the browser wouldn't save it.
 pub fn keep(id: PuzzleId, walks: [List<Card>]) -> Bool {
   // This replaces the puzzle's last painting, so it has to be one that will open.

@@ -1,4 +1,5 @@
 // The state of play in the puzzle that's open.
+import browser
 import router
 import ./album
 import ./journey { Beat, Cue, beats }
@@ -89,6 +90,17 @@ task follow_address {
     some(puzzle) => open(puzzle)
     none => router.replace(address_of(album.first_unfinished(requested_party())))
   }
+}
+
+// Back and Forward can revive a page just as it was left, though later pages have saved since.
+task follow_history {
+  window.on_pageshow(event => if event.persisted { reopen() })
+}
+
+fn reopen() {
+  album.read_again()
+  shelf.forget_failure()
+  open(@id)
 }
 
 pub fn go_to(puzzle: PuzzleId) {

@@ -24,3 +24,5 @@ pub fn keep(id: PuzzleId, work: Work?) {
 
   @has_failed = not Storage.set(:local, key_of(id), work.map(it => json.encode(it)))
 }
+
+pub fn forget_failure() { @has_failed = false }
