@@ -1,7 +1,7 @@
 import json
 import random
 import test_tabs { BrowserTab, css, open_tab, wait }
-import ./playing { crossed_out, detail, direct, headline, mime, row, spell }
+import ./playing { crossed_out, detail, direct, headline, mime, row, send, spell }
 import ./rules/plan { Plan }
 import ./rules/puzzle { Card }
 import ./rules/seeding { Party, PuzzleId }
@@ -129,6 +129,68 @@ test "a full browser says so, and a painting that it can't save leaves its row t
   expect headline(tab) == "The bridge, just like the sketch!"
   tab.reload()
   expect row(tab) == ["arch", "arch"] and headline(tab) == "The traveler wants the bridge."
+}
+
+fn warns(tab: BrowserTab) -> Bool {
+  detail(tab).contains("isn't saving your work") or detail(tab).contains("Your work isn't saved")
+}
+
+test "each hint that the browser refuses says so, until a save succeeds" {
+  set_time_limit(120s)
+  tab = open_tab("/?village=12")
+  send(tab, "a")
+  tab.set_storage_full(true)
+  tab.reload()
+  expect not warns(tab)
+  for number in 1..=5 {
+    tab.click("Hint")
+    expect warns(tab)
+    expect detail(tab).contains(if number < 5 { "how to begin" } else { "the whole way" })
+  }
+
+  tab.set_storage_full(false)
+  tab.press("backspace")
+  expect not warns(tab)
+  tab.reload()
+  expect row(tab) == ["line", "line", "arch", "ripple"]
+}
+
+test "a wrong turn that the browser refuses says so, and so does the next walk" {
+  set_time_limit(120s)
+  travelers = each(1, 2)
+  tab = open_tab("/?village=12&travelers={travelers}")
+  spell(tab, "a")
+  tab.set_storage_full(true)
+  direct(tab, [])
+  if travelers == 1 {
+    expect headline(tab) == "A fine mushroom, but not the stream."
+  }
+
+  expect tab.is_visible("Start over") and warns(tab)
+  spell(tab, "og")
+  wait(2s)
+  expect tab.is_visible("Hurry them along") and warns(tab)
+}
+
+test "a painting that the browser refuses says so wherever it shows, until it's saved" {
+  set_time_limit(120s)
+  tab = open_tab("/?village=1")
+  spell(tab, "aa")
+  tab.set_storage_full(true)
+  direct(tab, [])
+  expect headline(tab) == "The bridge, just like the sketch!" and warns(tab)
+  tab.click("Dismiss")
+  tab.set_storage_full(false)
+  tab.click("Next village")
+  spell(tab, "a")
+  expect not warns(tab)
+  tab.click("Previous village")
+  expect headline(tab) == "The bridge, just like the sketch!" and warns(tab)
+  tab.click("Paint it again")
+  expect warns(tab)
+  if each(true, false) { send(tab, "aa") } else { send(open_tab("/?village=1"), "") }
+
+  expect tab.stored(:local, "album") is not none and not warns(tab)
 }
 
 test "walks that end at once in three tabs each keep their own village's work or painting" {
