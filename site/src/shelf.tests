@@ -5,6 +5,7 @@ import ./playing { crossed_out, detail, direct, headline, mime, row, send, spell
 import ./rules/plan { Plan }
 import ./rules/puzzle { Card }
 import ./rules/seeding { Party, PuzzleId }
+import ./rules/work { Work }
 
 with test_tabs
 
@@ -430,4 +431,25 @@ const long_games: List<List<Move>> = [
 test "longer games go as they do in the model" {
   set_time_limit(300s)
   expect_as_in_the_model(long_games[each(0..long_games.size)])
+}
+
+test "whatever is pressed, work that isn't in the storage is warned of, and saved work isn't" {
+  set_time_limit(300s)
+  (party, seed) = each((Party.one, 1), (Party.two, 2))
+  var rng = random.new(seed)
+  tab = open_tab("/?village=30&travelers={Int(party) + 1}")
+  var desk = fresh(PuzzleId { village: 30, party })
+  changes: List<Move> = [:add(0), :add(2), :add(3), :take_back, :hint, :cross_out, :send, :send]
+  for move in [Move.add(0), Move.send] + List.filled_by(24, _ => changes[rng.below(changes.size)]) {
+    is_full = rng.below(3) > 0
+    tab.set_storage_full(is_full)
+
+    // This drawer gets whatever the move had to save.
+    var drawer = Drawer {}
+    play(move, tab, edit desk, edit drawer)
+    if desk.is_done { break }
+    is_kept = tab.stored(:local, key_of(desk.id)) == json.encode(Work.of(desk.plan, desk.walks))
+    if not is_kept { expect warns(tab) }
+    if not is_full and drawer.unfinished.size > 0 { expect is_kept and not warns(tab) }
+  }
 }
