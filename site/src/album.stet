@@ -45,6 +45,10 @@ fn write_album(album: Album) -> Text {
 live for_one = storage.slot("album", Album {}, from_text: read_album, to_text: write_album)
 live for_two = storage.slot("album-two", Album {}, from_text: read_album, to_text: write_album)
 
+// The paintings that the browser wouldn't save. Each is still shown, and its album's next save
+// takes it along.
+pub var refused = List<PuzzleId>()
+
 fn entries_for(party: Party) -> List<Entry> {
   if party == :one { @for_one.value.entries } else { @for_two.value.entries }
 }
@@ -65,13 +69,16 @@ pub fn keep(id: PuzzleId, walks: [List<Card>]) -> Bool {
   require is_painting(id, walks)
 
   entry = Entry { village: id.village, walks }
-  if id.party == :one {
+  is_saved = if id.party == :one {
     @for_one.change(album => album.put(entry))
     not @for_one.has_failed
   } else {
     @for_two.change(album => album.put(entry))
     not @for_two.has_failed
   }
+
+  if is_saved { @refused.retain(it => it.party != id.party) } else { @refused.push(id) }
+  is_saved
 }
 
 fn Album.put(edit self, entry: Entry) {

@@ -38,6 +38,7 @@ pub live can_arrange = @phase is :planning | :lost
 pub live is_settling = @phase is :lost | :arrived and settle.running
 pub live can_hint = @can_arrange and not @walks.is_empty()
 pub live can_cross_out = @can_hint and @plan.has_spare()
+pub live is_unsaved = album.refused.has(@id) or (shelf.has_failed and @phase != :arrived)
 live has_painting = album.walks_in(@id) is not none
 
 // The walk that's shown is the rules' own, for the row that's laid out.

@@ -189,9 +189,17 @@ test "a painting that the browser refuses says so wherever it shows, until it's 
   expect headline(tab) == "The bridge, just like the sketch!" and warns(tab)
   tab.click("Paint it again")
   expect warns(tab)
-  if each(true, false) { send(tab, "aa") } else { send(open_tab("/?village=1"), "") }
+  if each(true, false) {
+    send(tab, "aa")
+  } else {
+    for _ in 0..2 { tab.click("Next village") }
+    send(tab, "laa")
+    for _ in 0..2 { tab.click("Previous village") }
+  }
 
-  expect tab.stored(:local, "album") is not none and not warns(tab)
+  expect not warns(tab)
+  tab.reload()
+  expect headline(tab) == "The bridge, just like the sketch!"
 }
 
 test "walks that end at once in three tabs each keep their own village's work or painting" {

@@ -2,7 +2,6 @@
 import ../game { Turn }
 import ../rules/puzzle { Role, gestures_of }
 import ../rules/things { Thing }
-import ../shelf
 import ./ink { Portrait }
 import ./walker { Likeness }
 
@@ -77,16 +76,35 @@ fn place_name(turn: Turn) -> Text {
     else "start"
 }
 
+// No news can crowd out the warning, though the neighbor's shares the line with it.
 fn detail() -> Text {
-  if game.plan.shows_crossing and game.phase != :arrived { return crossing() }
+  match neighbors_news() {
+    some((news, _)) if game.is_unsaved => "{news} Your work isn't saved."
+    some((news, afterword)) => news + afterword
+    none if game.is_unsaved =>
+      "This browser isn't saving your work, so it will be lost if you leave."
+    none => guidance()
+  }
+}
+
+// What the neighbor has just done, and an afterword for when there's room.
+fn neighbors_news() -> (Text, Text)? {
+  shows_hint = game.phase == :planning and game.plan.shows_hint()
+  shows_way = shows_hint and game.plan.is_full()
+  if game.plan.shows_crossing and game.phase != :arrived {
+    (crossing(), if shows_way { " This is the whole way." } else { "" })
+  } else if shows_way {
+    ("A passing neighbor shows you the whole way.", "")
+  } else if shows_hint {
+    ("A passing neighbor shows you how to begin.", " The rest is up to you.")
+  } else {
+    none
+  }
+}
+
+fn guidance() -> Text {
   home = game.plan.puzzle.home()
   match game.phase {
-    :planning if game.plan.shows_hint() and game.plan.is_full() =>
-      "A passing neighbor shows you the whole way."
-    :planning if game.plan.shows_hint() =>
-      "A passing neighbor shows you how to begin. The rest is up to you."
-    :planning if shelf.has_failed =>
-      "This browser isn't saving your work, so it will be lost if you leave."
     :planning | :walking if home is some(it) =>
       "Both follow every gesture. The friend begins at the {it.thing.label}."
     :planning | :walking =>
@@ -97,7 +115,6 @@ fn detail() -> Text {
   }
 }
 
-// This stays up until the row changes, so it adds whatever else can't wait.
 fn crossing() -> Text {
   hand = game.plan.puzzle.hand
   gone = gestures_of(game.plan.crossed_out, hand)
@@ -108,13 +125,5 @@ fn crossing() -> Text {
     else => "the other"
   }
 
-  news = if shelf.has_failed {
-    " Your work isn't saved."
-  } else if game.phase == :planning and game.plan.shows_hint() and game.plan.is_full() {
-    " This is the whole way."
-  } else {
-    ""
-  }
-
-  "A passing neighbor crosses out {which} {stroke.label}.{news}"
+  "A passing neighbor crosses out {which} {stroke.label}."
 }
