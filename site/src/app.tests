@@ -1,4 +1,4 @@
-import test_tabs { BoundingBox, BrowserTab, css, open_tab, wait }
+import test_tabs { BoundingBox, BrowserTab, css, open_blank_tab, open_tab, wait }
 import ./playing { crossed_out, detail, direct, distance_to, headline, mime, row, send, spell }
 
 with test_tabs
@@ -296,6 +296,30 @@ test "the line that points to the story is in view in every upright window" {
     tab.resize(width, height)
     expect is_in_window(tab.bounding_box(css(".to-story")), height)
   }
+}
+
+fn open_touch_screen(address: Str) -> BrowserTab {
+  tab = open_blank_tab()
+  tab.add_touch_screen()
+  tab.visit(address)
+  tab
+}
+
+test "on a touch screen, the line that points to the story and the buttons are in view" {
+  set_time_limit(120s)
+  travelers = each(1, 2)
+  tab = open_touch_screen("/?village=30&travelers={travelers}")
+  send(tab, "a")
+  for (width, height) in [(360, 740), (390, 844), (412, 915), (768, 1024), (390, 664)] {
+    tab.resize(width, height)
+    expect is_in_window(tab.bounding_box("The story of the walk is below"), height)
+  }
+
+  expect tab.bounding_box(css(".scene")).width >= 240.0
+  expect tab.bounding_boxes(css(".tile, .primary")).all(it => it.height >= 44.0)
+  tab.resize(568, 320)
+  expect tab.texts(css(".actions button")) == ["Start over", "Hint", "One fewer"]
+  expect_to_fit(tab, 568, 320)
 }
 
 test "turning the sheet in the middle of a walk doesn't change where it ends" {
