@@ -33,8 +33,20 @@ test "only travelers=2 means two, and the arrows keep the number" {
   expect tab.address() == "/?village=13"
 }
 
+fn open_touch_screen(address: Str) -> BrowserTab {
+  tab = open_blank_tab()
+  tab.add_touch_screen()
+  tab.visit(address)
+  tab
+}
+
+// The look's buttons are larger for a finger, so a test of the layout is run both ways.
+fn open_each_device(address: Str) -> BrowserTab {
+  if each(true, false) { open_touch_screen(address) } else { open_tab(address) }
+}
+
 test "a phone gets a tall sheet, with the longest row and its button on the screen" {
-  tab = open_tab("/?village=12")
+  tab = open_each_device("/?village=12")
   tab.resize(each(320, 390), 800)
   mime(tab, [0, 1, 2, 3, 4])
   expect tab.attribute(css("#painting"), "viewBox") == "0 0 700.0 1130.0"
@@ -66,7 +78,7 @@ fn expect_to_fit(tab: BrowserTab, width: Int, height: Int) {
 
 test "a phone held sideways shows the village and the controls together" {
   set_time_limit(120s)
-  tab = open_tab("/?village=500")
+  tab = open_each_device("/?village=500")
   tab.resize(844, 390)
   mime(tab, [4, 0, 2, 5, 1])
   expect_to_fit(tab, 844, 390)
@@ -84,7 +96,7 @@ test "a phone held sideways shows the village and the controls together" {
 test "an upright phone shows the village with the controls, and with the story's last line" {
   set_time_limit(120s)
   (width, height) = each((390, 664), (360, 640))
-  tab = open_tab("/?village=500")
+  tab = open_each_device("/?village=500")
   tab.resize(width, height)
   mime(tab, [4, 0, 2, 5, 1])
   expect_to_fit(tab, width, height)
@@ -125,7 +137,7 @@ test "the village and the controls are in view together, in each window and at e
   set_time_limit(400s)
 
   // The waterwheel has the longest name.
-  tab = open_tab("/?village=500")
+  tab = open_each_device("/?village=500")
   mime(tab, [4, 0, 2, 5, 1])
   expect_to_fit_every_window(tab)
   direct(tab, [])
@@ -140,7 +152,7 @@ test "both sketches, the village and the controls are in view, in each window an
   set_time_limit(600s)
 
   // The moon gate and the waterwheel make the longest headlines.
-  tab = open_tab("/?village=139&travelers=2")
+  tab = open_each_device("/?village=139&travelers=2")
   expect tab.count(css(".sketch")) == 2
   spell(tab, "aolco")
   expect_to_fit_every_window(tab)
@@ -159,7 +171,7 @@ test "both sketches, the village and the controls are in view, in each window an
 test "the line that says which gesture went fits in each window, with the longest headlines" {
   set_time_limit(600s)
   (address, keys) = each(("500", "calcr"), ("139&travelers=2", "aolco"))
-  tab = open_tab("/?village={address}")
+  tab = open_each_device("/?village={address}")
   send(tab, keys)
   tab.set_storage_full(true)
   tab.click("One fewer")
@@ -171,7 +183,7 @@ test "the line that says which gesture went fits in each window, with the longes
 test "a small phone has room for One fewer" {
   set_time_limit(120s)
   (width, height) = each((390, 664), (360, 640))
-  tab = open_tab("/?village=30&travelers=2")
+  tab = open_each_device("/?village=30&travelers=2")
   tab.resize(width, height)
   send(tab, "a")
   expect tab.texts(css(".actions button")) == ["Start over", "Hint", "One fewer"]
@@ -188,7 +200,7 @@ fn is_in_window(box: BoundingBox, height: Int) -> Bool {
 
 test "on any upright phone, the whole village shows with each line of the story" {
   set_time_limit(400s)
-  tab = open_tab("/?village=500")
+  tab = open_each_device("/?village=500")
   direct(tab, [4, 0, 2, 5, 1])
 
   // A pointer that rested on the story would choose a line of its own.
@@ -217,7 +229,7 @@ fn expect_diagram_from(tab: BrowserTab, thing: Str) {
 test "two travelers can be sent across on a small phone, and each line of their story studied" {
   set_time_limit(240s)
   (width, height) = each((390, 664), (360, 640))
-  tab = open_tab("/?village=30&travelers=2")
+  tab = open_each_device("/?village=30&travelers=2")
   tab.resize(width, height)
   mime(tab, [5, 0, 2, 3, 4])
   expect_to_fit(tab, width, height)
@@ -253,7 +265,7 @@ test "two travelers can be sent across on a small phone, and each line of their 
 
 test "the whole village shows with each of ten lines, on a desktop as on a phone" {
   set_time_limit(400s)
-  tab = open_tab("/?village=139&travelers=2")
+  tab = open_each_device("/?village=139&travelers=2")
   send(tab, "aolco")
   for (width, height) in windows[..]
       + [(1280, 600), (1366, 650), (1920, 1080), (360, 640), (430, 932)] {
@@ -273,7 +285,7 @@ test "the whole village shows with each of ten lines, on a desktop as on a phone
 test "after a walk, an upright phone says that its story is below, and a press leads there" {
   set_time_limit(120s)
   cue = "The story of the walk is below"
-  tab = open_tab("/?village=30&travelers={each(1, 2)}")
+  tab = open_each_device("/?village=30&travelers={each(1, 2)}")
   tab.resize(390, 664)
   expect not tab.is_visible(cue)
   send(tab, "pa")
@@ -290,19 +302,12 @@ test "after a walk, an upright phone says that its story is below, and a press l
 
 test "the line that points to the story is in view in every upright window" {
   set_time_limit(240s)
-  tab = open_tab("/?village=139&travelers={each(1, 2)}")
+  tab = open_each_device("/?village=139&travelers={each(1, 2)}")
   send(tab, "aolco")
   for (width, height) in upright_windows {
     tab.resize(width, height)
     expect is_in_window(tab.bounding_box(css(".to-story")), height)
   }
-}
-
-fn open_touch_screen(address: Str) -> BrowserTab {
-  tab = open_blank_tab()
-  tab.add_touch_screen()
-  tab.visit(address)
-  tab
 }
 
 test "on a touch screen, the line that points to the story and the buttons are in view" {
