@@ -15,6 +15,10 @@
   --font-size: 16px;
   --font-sans: "Iowan Old Style", "Palatino Linotype", Palatino, Georgia, "Liberation Serif", serif;
   --font-heading: var(--font-sans);
+
+  /* The look's small buttons are this much taller for a finger, and so is the header. */
+  --header-growth: 0rem;
+  @media (pointer: coarse) { --header-growth: 0.625rem }
 }
 
 /* The root's color fills the page past the body's end too. */
@@ -32,7 +36,7 @@ html, body { background: var(--desk) }
   max-width: calc(120dvh + 26rem);
   height: 100dvh;
   margin: auto;
-  padding: 1.25rem 1.75rem;
+  padding: calc(1.25rem - var(--header-growth)) 1.75rem 1.25rem;
   background: none;
 }
 
@@ -91,7 +95,7 @@ dialog h2 { margin: 0; font-size: 1.5rem; font-style: italic; font-weight: 400 }
    it. A sticky box stays within its grid area, so the easel's runs on to the page's end. */
 @media (orientation: portrait) and (min-height: 501px) {
   .game {
-    --easel-height: min(100svh - 21.5rem - var(--request-growth, 0rem), 152vw);
+    --easel-height: min(100svh - 21.52rem - var(--header-growth) - var(--request-growth, 0rem), 152vw);
     grid-template-rows: auto auto var(--easel-height) auto auto;
   }
 
@@ -118,14 +122,15 @@ dialog h2 { margin: 0; font-size: 1.5rem; font-style: italic; font-weight: 400 }
 /* On a shorter phone, the village is larger with the sketch beside it. See views/sketch.css too. */
 @media (orientation: portrait) and (min-height: 501px) and (max-width: 600px) and (min-aspect-ratio: 1 / 2) {
   .game {
-    --easel-height: min(100svh - 16.4rem, (100vw - 8.5rem) * 1.615);
+    --easel-height: min(100svh - 16.4rem - var(--header-growth), (100vw - 8.5rem) * 1.615);
     grid-template: "header" auto "easel" var(--easel-height) "tray" auto "diary" auto / minmax(0, 1fr);
   }
 
   .easel { padding-left: 7.75rem }
 }
 
-/* A phone held sideways has a phone's controls beside the village, and the story below them. */
+/* A phone held sideways has a phone's controls beside the village, and the story below them.
+   The header's growth comes out of the margin above it and the two gaps below. */
 @media (max-height: 500px) and (min-width: 540px) {
   .game {
     grid-template:
@@ -134,10 +139,10 @@ dialog h2 { margin: 0; font-size: 1.5rem; font-style: italic; font-weight: 400 }
       "tray easel" auto
       "diary easel" 1fr
       / 20.5rem minmax(0, 1fr);
-    gap: 0.4rem 0.75rem;
+    gap: calc(0.4rem - var(--header-growth) * 0.2) 0.75rem;
     max-width: calc(120dvh + 23rem);
     height: auto;
-    padding: 0.5rem 0.75rem;
+    padding: calc(0.5rem - var(--header-growth) * 0.6) 0.75rem 0.5rem;
   }
 
   .easel { position: sticky; top: 0.5rem; height: calc(100dvh - 1rem) }

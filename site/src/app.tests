@@ -180,6 +180,22 @@ test "the line that says which gesture went fits in each window, with the longes
   expect_to_fit_every_window(tab)
 }
 
+test "the whole warning fits under the longest headlines, in the tightest windows" {
+  set_time_limit(240s)
+  (address, keys) = each(("500", "calcr"), ("139&travelers=2", "aolco"))
+  tab = open_each_device("/?village={address}")
+  tab.set_storage_full(true)
+  send(tab, keys)
+  expect detail(tab) == "This browser isn't saving your work, so it will be lost if you leave."
+  for (width, height) in [(360, 640), (360, 721), (568, 320), (700, 501)] {
+    tab.resize(width, height)
+    expect_to_fit(tab, width, height)
+    if height > width {
+      expect is_in_window(tab.bounding_box(css(".to-story")), height)
+    }
+  }
+}
+
 test "a small phone has room for One fewer" {
   set_time_limit(120s)
   (width, height) = each((390, 664), (360, 640))
