@@ -103,6 +103,13 @@ class Tab:
         self.ask(f"void setTimeout(() => history.go({steps}))")
         self.wait_for(f"navigation.currentEntry.index == {goal} && {IS_DRAWN}")
 
+    def resize(self, width, height, pixel_ratio=1):
+        self.call(
+            "Emulation.setDeviceMetricsOverride",
+            width=width, height=height, deviceScaleFactor=pixel_ratio, mobile=False,
+        )
+        self.settle()
+
     def each(self, selector, value="it.textContent"):
         return self.ask(f"[...document.querySelectorAll({selector!r})].map(it => {value})")
 

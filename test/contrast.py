@@ -1,0 +1,81 @@
+#!/usr/bin/env python3
+"""Checks how far strokes stand out from their ground, in photographs of dark and light contrast
+themes.
+"""
+import sys
+
+from visitor import open_tab
+
+LEAST = 4.5
+
+# For each shape, this compares the middling pixel inside it with the middling one just outside.
+METER = """async (selector, png) => {
+  const bytes = Uint8Array.from(atob(png), it => it.charCodeAt(0))
+  const picture = await createImageBitmap(new Blob([bytes]))
+  const pen = new OffscreenCanvas(picture.width, picture.height).getContext("2d")
+  pen.drawImage(picture, 0, 0)
+  const { data } = pen.getImageData(0, 0, picture.width, picture.height)
+  const linear = byte => byte <= 10 ? byte / 3294.6 : ((byte / 255 + 0.055) / 1.055) ** 2.4
+  const middle = values => values.sort((a, b) => a - b)[values.length >> 1] + 0.05
+
+  return [...document.querySelectorAll(selector)].map(shape => {
+    const box = shape.getBBox(), matrix = shape.getScreenCTM(), inside = [], outside = []
+    const has = (x, y) => shape.isPointInFill(new DOMPoint(x, y))
+    for (let x = box.x - 4; x < box.x + box.width + 4; x += 1.5) {
+      for (let y = box.y - 4; y < box.y + box.height + 4; y += 1.5) {
+        const near = gap => [has(x - gap, y), has(x + gap, y), has(x, y - gap), has(x, y + gap)]
+        const group = has(x, y) ? inside : near(4).includes(true) && outside
+        if (!group) continue
+        const shown = new DOMPoint(x, y).matrixTransform(matrix)
+        const [column, row] = [shown.x, shown.y].map(it => Math.floor(it * devicePixelRatio))
+        const at = 4 * (row * picture.width + column)
+        group.push([0.2126, 0.7152, 0.0722].reduce((sum, part, i) => sum + part * linear(data[at + i]), 0))
+      }
+    }
+    const ratio = middle(inside) / middle(outside)
+    const owner = shape.closest("[aria-label]").ariaLabel
+    return [`the ${shape.dataset.stroke ?? "mark"} in "${owner}"`, Math.max(ratio, 1 / ratio)]
+  })
+}"""
+
+
+def contrasts(tab, selector):
+    tab.ask("document.getAnimations().forEach(it => it.finish())")
+    png = tab.call("Page.captureScreenshot")["data"]
+    found = tab.ask(f"({METER})({selector!r}, {png!r})")
+    assert found, f"there's no {selector}"
+    return found
+
+
+def faint(tab, selector, least=LEAST):
+    for name, ratio in contrasts(tab, selector):
+        if ratio < least:
+            yield f"{name} is at {ratio:.1f} to 1"
+
+
+def faults_in_cards(tab):
+    tab.visit("village=12")
+    tab.send("arch", "tall line")
+    shown = ":is(.hand .tile[aria-disabled=false], .slots, .diary) .stroke"
+    assert len(tab.each(shown)) == 8
+    yield from faint(tab, shown)
+
+    # The arch is spent, the first ripple is free and the ring is crossed out.
+    tab.press("One fewer")
+    (_, spent), (_, free), *_, (_, crossed_out) = contrasts(tab, ".hand .stroke")
+    if not all(1.5 < it < free / 2 for it in (spent, crossed_out)):
+        yield f"spent, crossed-out and free cards are at {spent:.1f}, {crossed_out:.1f} and {free:.1f}"
+    assert tab.each(".cross", "it.closest('button').dataset.mimes") == ["ring"]
+    yield from faint(tab, ".cross path", 3)
+
+
+faults = []
+for scheme in ("dark", "light"):
+    with open_tab() as tab:
+        tab.resize(1280, 900, pixel_ratio=2)
+        tab.call("Emulation.setEmulatedMedia", features=[
+            {"name": "forced-colors", "value": "active"},
+            {"name": "prefers-color-scheme", "value": scheme},
+        ])
+        faults += [f"{scheme}: {it}" for it in faults_in_cards(tab)]
+sys.exit("\n".join(faults) or None)
