@@ -7,6 +7,10 @@ import sys
 from visitor import open_tab
 
 LEAST = 4.5
+STROKES = ".stroke:not(.spent *, .crossed-out *)"
+
+# Those in the story are a pixel or two across, so they only have to show.
+PRINTS = ".likeness > path"
 
 # For each shape, this compares the middling pixel inside it with the middling one just outside.
 METER = """async (selector, png) => {
@@ -23,17 +27,19 @@ METER = """async (selector, png) => {
     const has = (x, y) => shape.isPointInFill(new DOMPoint(x, y))
     for (let x = box.x - 4; x < box.x + box.width + 4; x += 1.5) {
       for (let y = box.y - 4; y < box.y + box.height + 4; y += 1.5) {
-        const near = gap => [has(x - gap, y), has(x + gap, y), has(x, y - gap), has(x, y + gap)]
-        const group = has(x, y) ? inside : near(4).includes(true) && outside
+        const group = has(x, y)
+          ? inside
+          : (has(x - 4, y) || has(x + 4, y) || has(x, y - 4) || has(x, y + 4)) && outside
         if (!group) continue
         const shown = new DOMPoint(x, y).matrixTransform(matrix)
         const [column, row] = [shown.x, shown.y].map(it => Math.floor(it * devicePixelRatio))
         const at = 4 * (row * picture.width + column)
-        group.push([0.2126, 0.7152, 0.0722].reduce((sum, part, i) => sum + part * linear(data[at + i]), 0))
+        const [red, green, blue] = [...data.slice(at, at + 3)].map(linear)
+        group.push(0.2126 * red + 0.7152 * green + 0.0722 * blue)
       }
     }
     const ratio = middle(inside) / middle(outside)
-    const owner = shape.closest("[aria-label]").ariaLabel
+    const owner = shape.closest("[aria-label]")?.ariaLabel ?? shape.parentNode.classList.value
     return [`the ${shape.dataset.stroke ?? "mark"} in "${owner}"`, Math.max(ratio, 1 / ratio)]
   })
 }"""
@@ -49,7 +55,7 @@ def contrasts(tab, selector):
 
 def faint(tab, selector, least=LEAST):
     for name, ratio in contrasts(tab, selector):
-        if ratio < least:
+        if not ratio >= least:
             yield f"{name} is at {ratio:.1f} to 1"
 
 
@@ -64,9 +70,26 @@ def faults_in_cards(tab):
     tab.press("One fewer")
     (_, spent), (_, free), *_, (_, crossed_out) = contrasts(tab, ".hand .stroke")
     if not all(1.5 < it < free / 2 for it in (spent, crossed_out)):
-        yield f"spent, crossed-out and free cards are at {spent:.1f}, {crossed_out:.1f} and {free:.1f}"
+        yield f"a card is at {free:.1f} if free, {spent:.1f} if spent, {crossed_out:.1f} if crossed"
     assert tab.each(".cross", "it.closest('button').dataset.mimes") == ["ring"]
     yield from faint(tab, ".cross path", 3)
+
+
+def faults_anywhere(tab):
+    """Takes whatever strokes there are, after a wrong turn, in a painting and in each dialog."""
+    tab.visit("village=3&travelers=2")
+    tab.send("arch")
+    yield from faint(tab, STROKES)
+    yield from faint(tab, PRINTS, 2)
+    tab.send("arch", "tall line")
+    assert tab.each(".inscription")
+    yield from faint(tab, STROKES)
+    tab.press("How to play")
+    yield from faint(tab, f"dialog {STROKES}")
+    yield from faint(tab, f"dialog {PRINTS}", 2)
+    tab.press("Close")
+    tab.press("Album")
+    yield from faint(tab, f"dialog {STROKES}")
 
 
 faults = []
@@ -77,5 +100,5 @@ for scheme in ("dark", "light"):
             {"name": "forced-colors", "value": "active"},
             {"name": "prefers-color-scheme", "value": scheme},
         ])
-        faults += [f"{scheme}: {it}" for it in faults_in_cards(tab)]
+        faults += [f"{scheme}: {it}" for it in [*faults_in_cards(tab), *faults_anywhere(tab)]]
 sys.exit("\n".join(faults) or None)

@@ -94,6 +94,7 @@ view Hand() {
         // A spent card isn't disabled outright, since that would drop the keyboard's focus.
         <button
           class="plain tile"
+          class.spent={game.plan.cards.has(card)}
           class.crossed-out={is_crossed_out}
           data-mimes={stroke.name}
           aria-label={
