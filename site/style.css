@@ -72,6 +72,14 @@ dialog h2 { margin: 0; font-size: 1.5rem; font-style: italic; font-weight: 400 }
   @media (hover: hover) { fill: var(--vermilion) }
 }
 
+/* A contrast theme replaces the page's colors but not a picture's, so the ink brings its own paper.
+   A stroke has a rim of that too, and a painting's unvisited things fade less. */
+@media (forced-colors: active) {
+  .lone-stroke, .likeness, .meanings { border-radius: var(--radius); background: var(--paper) }
+  .stroke { stroke: var(--paper); stroke-width: 7; stroke-linejoin: round; paint-order: stroke }
+  .landmark[opacity] { opacity: 0.7 }
+}
+
 /* In a low window the controls run past its end. The page grows to hold them, or the village
    couldn't stick, and the story goes on scrolling in its own box. */
 @media (orientation: landscape) and (min-width: 641px) and (min-height: 501px) {

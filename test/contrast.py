@@ -25,11 +25,14 @@ METER = """async (selector, png) => {
   return [...document.querySelectorAll(selector)].map(shape => {
     const box = shape.getBBox(), matrix = shape.getScreenCTM(), inside = [], outside = []
     const has = (x, y) => shape.isPointInFill(new DOMPoint(x, y))
-    for (let x = box.x - 4; x < box.x + box.width + 4; x += 1.5) {
-      for (let y = box.y - 4; y < box.y + box.height + 4; y += 1.5) {
+
+    // The ground reaches a few pixels out, however small the shape is drawn.
+    const gap = Math.max(4, 2 / Math.hypot(matrix.a, matrix.b))
+    for (let x = box.x - gap; x < box.x + box.width + gap; x += 1.5) {
+      for (let y = box.y - gap; y < box.y + box.height + gap; y += 1.5) {
         const group = has(x, y)
           ? inside
-          : (has(x - 4, y) || has(x + 4, y) || has(x, y - 4) || has(x, y + 4)) && outside
+          : (has(x - gap, y) || has(x + gap, y) || has(x, y - gap) || has(x, y + gap)) && outside
         if (!group) continue
         const shown = new DOMPoint(x, y).matrixTransform(matrix)
         const [column, row] = [shown.x, shown.y].map(it => Math.floor(it * devicePixelRatio))
@@ -89,13 +92,15 @@ def faults_anywhere(tab):
     yield from faint(tab, f"dialog {PRINTS}", 2)
     tab.press("Close")
     tab.press("Album")
-    yield from faint(tab, f"dialog {STROKES}")
+
+    # An inscription's strokes are under a pixel wide here, and were measured in the painting.
+    yield from faint(tab, f"dialog .landmark {STROKES}")
 
 
 faults = []
 for scheme in ("dark", "light"):
     with open_tab() as tab:
-        tab.resize(1280, 900, pixel_ratio=2)
+        tab.resize(960, 900, pixel_ratio=2)
         tab.call("Emulation.setEmulatedMedia", features=[
             {"name": "forced-colors", "value": "active"},
             {"name": "prefers-color-scheme", "value": scheme},

@@ -23,6 +23,16 @@ h2 small { margin-left: 0.5em; font-size: 0.85rem; letter-spacing: 0; text-trans
 .crossed-out :global(.lone-stroke) { opacity: 0.4 }
 .cross { position: absolute; inset: 0; width: 100%; height: 100% }
 
+/* In a contrast theme, only those two are faint, and the one in use has a broken edge. */
+@media (forced-colors: active) {
+  .hand .tile[aria-disabled=true] { opacity: 0.75 }
+  .hand .tile.spent { border-style: dashed }
+  .crossed-out :global(.lone-stroke) { opacity: 1 }
+  .spent :global(.lone-stroke) { opacity: 0.4 }
+  .crossed-out :global(.stroke) { opacity: 0.4 }
+  .cross :global(path) { fill-opacity: 1 }
+}
+
 .slots { display: grid }
 .slots > :global(*) { grid-area: 1 / 1 }
 .slot { display: grid; place-items: center; border: 1px dashed #a79c86; color: var(--faded-ink) }
