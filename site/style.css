@@ -128,13 +128,27 @@ dialog h2 { margin: 0; font-size: 1.5rem; font-style: italic; font-weight: 400 }
 }
 
 /* On a shorter phone, the village is larger with the sketch beside it. See views/sketch.css too. */
-@media (orientation: portrait) and (min-height: 501px) and (max-width: 600px) and (min-aspect-ratio: 1 / 2) {
+@media (orientation: portrait) and (min-height: 501px) and (max-width: 600px) and (min-aspect-ratio: 1 / 2) and
+  (not ((360px <= width < 22.5em) or (640px <= height < 40em))) {
   .game {
     --easel-height: min(100svh - 16.4rem - var(--header-growth), (100vw - 8.5rem) * 1.615);
     grid-template: "header" auto "easel" var(--easel-height) "tray" auto "diary" auto / minmax(0, 1fr);
   }
 
   .easel { padding-left: 7.75rem }
+}
+
+/* The layouts above need 22.5 by 40em, which is 360 by 640 with the usual font. If a larger font
+   leaves less than that, the window is cramped: the words stay over the village, the pictures and
+   margins stop growing, and the page scrolls. Three of the views' styles have this test too. */
+@media (orientation: portrait) and (min-height: 501px) and
+  ((360px <= width < 22.5em) or (640px <= height < 40em)) {
+  .game {
+    --easel-height: min(60svh, 152vw);
+    padding-inline: 12px;
+  }
+
+  .easel { margin-inline: -12px; padding-inline: 12px }
 }
 
 /* A phone held sideways has a phone's controls beside the village, and the story below them.

@@ -49,7 +49,7 @@ METER = """async (selector, png) => {
 
 
 def contrasts(tab, selector):
-    tab.ask("document.getAnimations().forEach(it => it.finish())")
+    tab.finish_animations()
     png = tab.call("Page.captureScreenshot")["data"]
     found = tab.ask(f"({METER})({selector!r}, {png!r})")
     assert found, f"there's no {selector}"

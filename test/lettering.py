@@ -58,6 +58,7 @@ def set_up(tab, width, height, font_size, is_touched):
     tab.call("Emulation.setTouchEmulationEnabled", enabled=is_touched)
     tab.call("Page.setFontSizes", fontSizes={"standard": font_size})
     tab.resize(width, height)
+    tab.finish_animations()
     assert tab.ask("getComputedStyle(document.documentElement).fontSize") == f"{font_size}px"
 
 
@@ -133,6 +134,8 @@ def faults_at_each_stage(tab, dice):
     tab.visit("village=500")
     tab.send("curl", "arch", "tall line", "curl", "ripple")
     yield from faults_in_windows(tab, dice)
+    tab.press("Hint")
+    yield from faults_in_windows(tab, dice)
     tab.visit("village=139&travelers=2")
     tab.ask("Storage.prototype.setItem = () => { throw new DOMException('', 'QuotaExceededError') }")
     tab.send("arch", "ring", "tall line", "curl", "ring")
@@ -141,7 +144,6 @@ def faults_at_each_stage(tab, dice):
     tab.send("tall line", "arch", "arch")
     for dialog in ["How to play", "Album"]:
         tab.press(dialog)
-        tab.ask("document.getAnimations().forEach(it => it.finish())")
         yield from faults_in_windows(tab, dice)
         tab.press("Close")
 

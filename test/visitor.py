@@ -85,6 +85,9 @@ class Tab:
     def settle(self):
         self.ask("new Promise(done => requestAnimationFrame(() => requestAnimationFrame(done)))")
 
+    def finish_animations(self):
+        self.ask("document.getAnimations().forEach(it => it.finish())")
+
     def visit(self, query):
         """Loads a page, as typing its address does."""
         self.load("Page.navigate", url=f"{self.origin}/?{query}")

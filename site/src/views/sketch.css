@@ -41,7 +41,8 @@ p { margin: 0; line-height: 1.25 }
 }
 
 /* A shorter upright phone has the request in the easel's left margin, where it stays put too. */
-@media (orientation: portrait) and (min-height: 501px) and (max-width: 600px) and (min-aspect-ratio: 1 / 2) {
+@media (orientation: portrait) and (min-height: 501px) and (max-width: 600px) and (min-aspect-ratio: 1 / 2) and
+  (not ((360px <= width < 22.5em) or (640px <= height < 40em))) {
   .request {
     grid-area: easel / 1 / -1;
     position: sticky;
@@ -61,4 +62,16 @@ p { margin: 0; line-height: 1.25 }
   .errands { --likeness: 2rem; flex-direction: column; gap: 0.4rem }
   .errand :global(.likeness) { margin: 0 }
   .errand .sketch { width: 4.4rem }
+}
+
+/* Cramped by a large font, as in style.css. The village stays put as the words change, so they have
+   room for their longest, which takes more lines as well as taller ones as the font grows. */
+@media (orientation: portrait) and (min-height: 501px) and
+  ((360px <= width < 22.5em) or (640px <= height < 40em)) {
+  .request { gap: 12px; min-height: calc(12rem - 110px) }
+  .pair { min-height: calc(15rem - 140px) }
+  .sketch { width: 76px }
+  .errands { --likeness: 26px; flex-direction: column }
+  .errand :global(.likeness) { margin: 0 }
+  .errand .sketch { width: 64px }
 }

@@ -90,3 +90,14 @@ h2 small { margin-left: 0.5em; font-size: 0.85rem; letter-spacing: 0; text-trans
 
   .untold { visibility: hidden }
 }
+
+/* Cramped by a large font, as in style.css. */
+@media (orientation: portrait) and (min-height: 501px) and
+  ((360px <= width < 22.5em) or (640px <= height < 40em)) {
+  .tray { --between: 6px; grid-template-columns: minmax(0, 1fr) }
+  .tile { padding: 5px }
+  .actions { gap: 6px }
+  .actions button { min-width: 44px; padding-inline: 8px }
+  .actions .primary { line-height: 1.1; white-space: normal }
+  .to-story { height: auto; white-space: normal }
+}
