@@ -55,3 +55,20 @@ with open_tab() as tab:
     go_back_twice(tab)
     expect((tab.each(".place"), row(tab)), (["Village 31"], ["line"]))
     expect(tab.each(".actions button"), ["Send them off", "Hint", "One fewer"])
+
+# The first page's album holds a painting that the browser refused, and a later page saves another.
+with open_tab() as tab:
+    tab.visit("village=1")
+    tab.ask("window.save = Storage.prototype.setItem")
+    tab.ask("void (Storage.prototype.setItem = () => { throw new DOMException('full') })")
+    tab.send("arch", "arch")
+    tab.ask("void (Storage.prototype.setItem = save)")
+    for _ in range(2):
+        tab.press("Next village")
+    tab.visit("village=2")
+    tab.press("Next village")
+    tab.send("tall line", "arch", "arch")
+    tab.go(-1)
+    tab.go(-1)
+    tab.wait_for("document.querySelector('.inscription')")
+    expect(tab.each(".place, .headline"), ["Village 3", "The bridge, just like the sketch!"])
