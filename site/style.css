@@ -139,7 +139,7 @@ dialog h2 { margin: 0; font-size: 1.5rem; font-style: italic; font-weight: 400 }
 }
 
 /* The layouts above need 22.5 by 40em, which is 360 by 640 with the usual font. If a larger font
-   leaves less than that, the window is cramped: the words stay over the village, the pictures and
+   leaves less than that, the window is cramped: the words stay above the village, the pictures and
    margins stop growing, and the page scrolls. Three of the views' styles have this test too. */
 @media (orientation: portrait) and (min-height: 501px) and
   ((360px <= width < 22.5em) or (640px <= height < 40em)) {

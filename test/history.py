@@ -59,8 +59,7 @@ with open_tab() as tab:
 # The first page's album holds a painting that the browser refused, and a later page saves another.
 with open_tab() as tab:
     tab.visit("village=1")
-    tab.ask("window.save = Storage.prototype.setItem")
-    tab.ask("void (Storage.prototype.setItem = () => { throw new DOMException('full') })")
+    tab.refuse_saves()
     tab.send("arch", "arch")
     tab.ask("void (Storage.prototype.setItem = save)")
     for _ in range(2):

@@ -137,7 +137,7 @@ def faults_at_each_stage(tab, dice):
     tab.press("Hint")
     yield from faults_in_windows(tab, dice)
     tab.visit("village=139&travelers=2")
-    tab.ask("Storage.prototype.setItem = () => { throw new DOMException('', 'QuotaExceededError') }")
+    tab.refuse_saves()
     tab.send("arch", "ring", "tall line", "curl", "ring")
     yield from faults_in_windows(tab, dice)
     tab.visit("village=3")

@@ -124,13 +124,18 @@ class Tab:
         self.ask(f"{button}.click()")
         self.settle()
 
+    def refuse_saves(self):
+        """Makes this page's storage act full, until it's given back `window.save`."""
+        self.ask("""window.save = Storage.prototype.setItem;
+          void (Storage.prototype.setItem = () => { throw new DOMException("full") })""")
+
     def send(self, *strokes):
         """Adds these gestures to the row, sends it, and hurries until the buttons are ready."""
         for stroke in strokes:
             self.press(f"Mime the {stroke}")
         self.press("Send them off")
         self.wait_for("""[...document.querySelectorAll('.actions :enabled')]
-          .some(it => it.textContent == 'Hurry them along' ? it.click() : !it.matches('.primary'))""")
+          .some(it => it.innerText == 'Hurry them along' ? it.click() : !it.matches('.primary'))""")
 
 
 def expect(found, wanted):

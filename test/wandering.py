@@ -24,7 +24,8 @@ def sheet(tab):
 
 
 def saved(tab):
-    return {key: text for key, text in tab.ask("Object.entries(localStorage)") if "stet:" not in key}
+    entries = tab.ask("Object.entries(localStorage)")
+    return {key: text for key, text in entries if not key.startswith("stet:")}
 
 
 def play(tab, dice):

@@ -102,6 +102,9 @@ fn reopen() {
   album.read_again()
   shelf.forget_failure()
   open(@id)
+
+  // An album that holds a refused painting won't read again, so only a new page can catch up.
+  if not album.refused.is_empty() { window.location.reload() }
 }
 
 pub fn go_to(puzzle: PuzzleId) {
