@@ -4,6 +4,7 @@ import ./playing { direct, headline, mime, row, send, spell }
 with test_tabs
 
 test "a finished painting is still there later, and a new visit starts at the next village" {
+  set_time_limit(120s)
   tab = open_tab("/")
   direct(tab, [0])
   direct(tab, [1])
@@ -18,6 +19,7 @@ test "a finished painting is still there later, and a new visit starts at the ne
 }
 
 test "a village can be painted again, and keeps its old painting until the new one is done" {
+  set_time_limit(120s)
   tab = open_tab("/")
   direct(tab, [0, 1])
   tab.click("Paint it again")

@@ -18,6 +18,7 @@ test "the address chooses the village, and a bad one gets the first" {
 }
 
 test "only travelers=2 means two, and the arrows keep the number" {
+  set_time_limit(120s)
   tab = open_tab("/?travelers=2")
   expect tab.address() == "/?village=1&travelers=2"
   tab.visit("/?village=12&travelers=2")

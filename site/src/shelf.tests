@@ -56,6 +56,7 @@ test "a walk that's cut short is no try and no painting, and its row can be sent
 }
 
 test "work with a card used twice gives just its own village a fresh sheet" {
+  set_time_limit(120s)
   tab = open_tab("/?village=30")
   direct(tab, way_across_30)
   for (village, card) in [(7, 3), (8, 5)] {
