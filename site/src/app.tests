@@ -34,6 +34,16 @@ test "only travelers=2 means two, and the arrows keep the number" {
   expect tab.address() == "/?village=13"
 }
 
+test "the last village leads back to the first, with the same number of travelers" {
+  set_time_limit(120s)
+  (party, keys) = each(("", "oorla"), ("&travelers=2", "aoocr"))
+  tab = open_tab("/?village=999{party}")
+  send(tab, keys)
+  expect tab.texts(css(".primary")) == ["Back to the first village"]
+  tab.click("Back to the first village")
+  expect tab.address() == "/?village=1{party}"
+}
+
 fn open_touch_screen(address: Str) -> BrowserTab {
   tab = open_blank_tab()
   tab.add_touch_screen()
@@ -54,6 +64,63 @@ test "a phone gets a tall sheet, with the longest row and its button on the scre
   expect not tab.overflows_horizontally(css("html"))
   button = tab.bounding_box("Send them off")
   expect button.y + button.height <= 800.0
+}
+
+test "a phone's album button has just its picture or just its name" {
+  set_time_limit(120s)
+  tab = open_tab("/?village=12")
+  for (width, height, has_picture, has_name) in [
+    (374, 700, true, false),
+    (844, 390, true, false),
+    (375, 700, false, true),
+    (420, 800, false, true),
+    (421, 800, true, true),
+  ] {
+    tab.resize(width, height)
+    expect tab.is_visible(css(".album svg")) == has_picture
+
+    // A name that's only for a screen reader is cut down to a pixel.
+    expect (tab.bounding_box(css(".album span")).width > 1.0) == has_name
+  }
+}
+
+type Side = beside | above | below
+
+// Which side of the village a part of the page is on. What's beside it is to its left.
+fn side_of(tab: BrowserTab, part: Str) -> Side? {
+  (box, village) = (tab.bounding_box(css(part)), tab.bounding_box(css(".scene")))
+  if box.y + box.height <= village.y { return :above }
+  if box.y >= village.y + village.height { return :below }
+  if box.x + box.width <= village.x { :beside } else { none }
+}
+
+test "the sketch is beside the village, unless the window is over 600 wide or very tall" {
+  set_time_limit(120s)
+  (tall, wide) = ("0 0 700.0 1130.0", "0 0 1000.0 830.0")
+  tab = open_tab("/?village=12")
+  for (width, height, side, sheet) in [
+    (390, 780, Side.beside, tall),
+    (390, 781, Side.above, tall),
+    (600, 800, Side.beside, tall),
+    (601, 800, Side.above, wide),
+  ] {
+    tab.resize(width, height)
+    expect side_of(tab, ".sketch") == side and tab.attribute(css("#painting"), "viewBox") == sheet
+  }
+}
+
+test "the hand is beside the village from 540 wide in a low window, and from 641 in any other" {
+  set_time_limit(120s)
+  tab = open_tab("/?village=12")
+  for (width, height, side) in [
+    (540, 400, Side.beside),
+    (641, 501, Side.beside),
+    (539, 400, Side.below),
+    (640, 501, Side.below),
+  ] {
+    tab.resize(width, height)
+    expect side_of(tab, ".hand") == side
+  }
 }
 
 // All that's needed to play is inside the window, with the page at its top, and nothing overlaps.

@@ -1,5 +1,5 @@
 import json
-import test_tabs { css, open_tab }
+import test_tabs { BrowserTab, css, open_tab }
 import ../playing { direct, headline, send }
 import ../rules/seeding { puzzle_for }
 
@@ -17,22 +17,45 @@ test "the album starts empty, and gains a painting when a traveler arrives" {
   expect headline(tab) == "The bridge, just like the sketch!" and tab.count(css("dialog")) == 0
 }
 
-test "a long album has pages, in the order of the villages" {
-  set_time_limit(120s)
-  tab = open_tab("/")
+fn store_seven_paintings(tab: BrowserTab) {
   entries = [7, 1, 2, 3, 4, 5, 6].map(
     village => "\{\"village\":{village},\"walks\":[{json.encode(puzzle_for(village).solution)}]}"
   )
   tab.store(:local, "album", "\{\"entries\":[{entries.join(",")}]}")
+}
+
+const first_page: List<Text> = [
+  "1. To the bridge", "2. To the parasol", "3. To the bridge", "4. To the mushroom",
+  "5. To the boat", "6. To the banner",
+]
+
+test "a long album has pages, in the order of the villages" {
+  set_time_limit(120s)
+  tab = open_tab("/")
+  store_seven_paintings(tab)
   tab.click("Album")
-  expect tab.texts(css(".picture > span")) == [
-    "1. To the bridge", "2. To the parasol", "3. To the bridge", "4. To the mushroom",
-    "5. To the boat", "6. To the banner",
-  ]
+  expect tab.texts(css(".picture > span")) == first_page
   tab.click("Later")
   expect tab.is_visible("Page 2 of 2") and tab.is_disabled("Later")
   tab.click("7. To the bridge")
   expect tab.is_visible("Village 7") and tab.count(css(".road")) == 4
+}
+
+test "the album opens on the page that has this puzzle's painting, or else on its last" {
+  set_time_limit(120s)
+  village = each(2, 7, 8)
+  tab = open_tab("/?village={village}")
+  store_seven_paintings(tab)
+  tab.reload()
+  tab.click("Album")
+  if village != 2 {
+    expect tab.is_visible("Page 2 of 2")
+    expect tab.texts(css(".picture > span")) == ["7. To the bridge"]
+    tab.click("Earlier")
+  }
+
+  expect tab.is_visible("Page 1 of 2") and tab.is_disabled("Earlier")
+  expect tab.texts(css(".picture > span")) == first_page
 }
 
 test "a finished painting can be saved, with all that it refers to" {

@@ -18,6 +18,21 @@ test "a wrong turn leaves faint footprints, and colors what was visited" {
   expect tab.count(css(".road")) == 0 and tab.count(css(".inscription")) == 0
 }
 
+test "only the last four walks leave footprints, though every try is kept" {
+  set_time_limit(120s)
+  tab = open_tab("/?village=1")
+  for keys in ["a", "r", "l", "al", "la"] {
+    send(tab, keys)
+    tab.click("Start over")
+  }
+
+  expect tab.count(css(".old-walk")) == 4
+  expect (tab.stored(:local, "work/1") else "").contains(`"tries":[[0],[2],[3],[0,3],[3,0]]`)
+  send(tab, "aa")
+  expect tab.stored(:local, "album")
+    == `{"entries":[{"village":1,"walks":[[0],[2],[3],[0,3],[3,0],[0,1]]}]}`
+}
+
 test "footprints and color appear during the walk" {
   tab = open_tab("/")
   mime(tab, [0, 1])

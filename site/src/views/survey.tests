@@ -22,6 +22,28 @@ test "a lost traveler's last choice is drawn, and the diary shows any other" {
   expect tab.count(css(".survey")) == 0
 }
 
+test "pointing at a line of the story shows its diagram, until the pointer leaves" {
+  tab = open_tab("/?village=1")
+  send(tab, "la")
+  expect tab.texts(css(".labels text")) == ["hidden", "31 paces"]
+  tab.hover(css(".diary li:first-child button"))
+  expect tab.texts(css(".labels text")) == ["35 paces"]
+  tab.hover(css("h1"))
+  expect tab.count(css(".survey, .labels")) == 0
+}
+
+test "after a wrong turn for two, the diagram is the traveler's, unless only the friend is wrong" {
+  set_time_limit(120s)
+  cases: List<(Int, Text, Text, List<Text>)> = [
+    (1, "l", "Friend: They look all round, and shrug.", ["hidden"]),
+    (12, "a", "Traveler: They compare hats with a mushroom.", ["12 paces", "49 paces"]),
+  ]
+  (village, keys, line, labels) = each(cases)
+  tab = open_tab("/?village={village}&travelers=2")
+  send(tab, keys)
+  expect tab.texts(css(".studied .what")) == [line] and tab.texts(css(".labels text")) == labels
+}
+
 test "a choice's diagram shades what each grove hides, and points at each match" {
   tab = open_tab("/")
   direct(tab, [3, 0])
