@@ -1,4 +1,5 @@
 // The sheet that the game is played on.
+import browser
 import ../art/sheet { Sheet }
 import ../game
 import ./ink { Bleeding }
@@ -8,8 +9,10 @@ import ./stage { Stage }
 
 var sheet = sheet_for_window()
 
+// site/layouts.css chooses it, with the rest of the layout.
 fn sheet_for_window() -> Sheet {
-  if Window.matches_media("(max-width: 600px) and (orientation: portrait)") { :tall } else { :wide }
+  name = window.get_computed_style(document.element("html")).get_property_value("--sheet")
+  Sheet.from_name(name.trim()) else panic("the layout names no sheet")
 }
 
 task follow_window {

@@ -8,24 +8,21 @@ nav { display: flex; align-items: center; gap: 0; margin: 0.2rem -0.4rem }
 .party button[aria-pressed=true] { background: var(--ink); color: var(--paper) }
 .place { padding: 0 0.2rem; white-space: nowrap }
 
-@media (orientation: portrait), (max-width: 640px), (max-height: 500px) {
+@variant compact {
   h1 { font-size: 1.2rem }
   nav { margin-block: 0 }
 }
 
-/* A phone has room for the album's name or for its picture, and the narrowest for just the picture. */
-@media (min-width: 23.4375em) and (max-width: 26.25em) {
+@variant album-name-only {
   .album :global(svg) { display: none }
 }
 
-@media (width < 23.4375em), (max-height: 500px) and (min-width: 540px) {
+@variant album-picture-only {
   .album { padding-inline: 0.25rem }
   .album span { position: absolute; width: 1px; height: 1px; overflow: hidden; clip-path: inset(50%) }
 }
 
-/* Cramped by a large font, as in style.css. */
-@media (orientation: portrait) and (min-height: 501px) and
-  ((360px <= width < 22.5em) or (640px <= height < 40em)) {
+@variant cramped {
   nav { flex-wrap: wrap; justify-content: end; margin-inline: -6px }
   .party { margin-right: auto }
 }

@@ -18,8 +18,8 @@ p { margin: 0; line-height: 1.25 }
 .errand + .errand .sketch { rotate: 2deg }
 .pair .headline { font-size: 1.15rem }
 
-@media (orientation: portrait), (max-width: 640px), (max-height: 500px) {
-  .request { gap: 0.8rem; min-height: 4.6rem }
+@variant compact {
+  .request { gap: 0.8rem; min-height: var(--request-height) }
   .sketch { width: 4.5rem }
   .headline { margin: 0; font-size: 1.05rem }
   .detail { font-size: 0.85rem }
@@ -36,13 +36,12 @@ p { margin: 0; line-height: 1.25 }
 }
 
 /* The village doesn't move as the headline grows. */
-@media (orientation: portrait) and (min-height: 501px) {
-  .pair { min-height: 6.85rem }
+@variant upright {
+  .pair { min-height: calc(var(--request-height) + var(--growth-for-two)) }
 }
 
-/* A shorter upright phone has the request in the easel's left margin, where it stays put too. */
-@media (orientation: portrait) and (min-height: 501px) and (max-width: 600px) and (min-aspect-ratio: 1 / 2) and
-  (not ((360px <= width < 22.5em) or (640px <= height < 40em))) {
+/* The request is in the easel's left margin, where it stays put too. */
+@variant sketch-beside {
   .request {
     grid-area: easel / 1 / -1;
     position: sticky;
@@ -64,12 +63,12 @@ p { margin: 0; line-height: 1.25 }
   .errand .sketch { width: 4.4rem }
 }
 
-/* Cramped by a large font, as in style.css. The village stays put as the words change, so they have
-   room for their longest, which takes more lines as well as taller ones as the font grows. */
-@media (orientation: portrait) and (min-height: 501px) and
-  ((360px <= width < 22.5em) or (640px <= height < 40em)) {
-  .request { gap: 12px; min-height: calc(12rem - 110px) }
-  .pair { min-height: calc(15rem - 140px) }
+/* The village stays put as the words change, so they have room for their longest. That takes more
+   lines as well as taller ones as the font grows. So each pixel that the font has over the usual 16
+   adds 12 to the room for one traveler's words, and 15 to that for two. */
+@variant cramped {
+  .request { --font-growth: calc(1rem - 16px); gap: 12px; min-height: calc(82px + 12 * var(--font-growth)) }
+  .pair { min-height: calc(100px + 15 * var(--font-growth)) }
   .sketch { width: 76px }
   .errands { --likeness: 26px; flex-direction: column }
   .errand :global(.likeness) { margin: 0 }

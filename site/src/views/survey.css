@@ -21,6 +21,6 @@ text {
 
 @keyframes appear { from { opacity: 0 } }
 
-@media (max-width: 600px), (max-height: 500px) {
+@variant small-village {
   text { font-size: 30px }
 }

@@ -62,7 +62,7 @@ h2 small { margin-left: 0.5em; font-size: 0.85rem; letter-spacing: 0; text-trans
 .actions button:not(.primary) { flex: none; background: var(--paper); box-shadow: var(--lift) }
 .actions .gone { visibility: hidden; transition: none }
 
-@media (orientation: portrait), (max-width: 640px), (max-height: 500px) {
+@variant compact {
   .tray { --tile: min(2.9rem, 13.4vw); --between: 0.4rem; gap: 0.45rem }
   .hand, .directions { justify-self: center }
 
@@ -74,7 +74,7 @@ h2 small { margin-left: 0.5em; font-size: 0.85rem; letter-spacing: 0; text-trans
 
 /* Held upright, the story is out of sight until the page is scrolled. The controls close up to
    make room for a line that says so. */
-@media (orientation: portrait) and (min-height: 501px) {
+@variant upright {
   .tray { gap: 0.25rem }
 
   .to-story {
@@ -91,9 +91,7 @@ h2 small { margin-left: 0.5em; font-size: 0.85rem; letter-spacing: 0; text-trans
   .untold { visibility: hidden }
 }
 
-/* Cramped by a large font, as in style.css. */
-@media (orientation: portrait) and (min-height: 501px) and
-  ((360px <= width < 22.5em) or (640px <= height < 40em)) {
+@variant cramped {
   .tray { --between: 6px; grid-template-columns: minmax(0, 1fr) }
   .tile { padding: 5px }
   .actions { gap: 6px }
