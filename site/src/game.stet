@@ -1,11 +1,11 @@
 // The state of play in the puzzle that's open.
-import browser
-import router
+import ./address
 import ./album
-import ./journey { Beat, Cue, beats }
+import ./journey { Cue, beats }
+import ./playback
 import ./rules/plan { Plan }
 import ./rules/puzzle { Card, Role }
-import ./rules/seeding { Party, PuzzleId, VillageNumber, last_village }
+import ./rules/seeding { PuzzleId, last_village }
 import ./rules/village { Landmark, Leg }
 import ./rules/work { Work }
 import ./shelf
@@ -15,25 +15,24 @@ pub type Phase = planning | walking | lost | arrived
 // What one of the travelers made of one gesture.
 pub data Turn { role: Role, gesture: Int, leg: Leg }
 
-const hurried_pace = 6.0
-
-pub var id: PuzzleId = requested_puzzle() else album.first_unfinished(requested_party())
+pub var id: PuzzleId = address.puzzle()
 pub var plan = Plan(@id.puzzle())
 pub var phase = Phase.planning
 
 // Every row that has been walked to its end here.
 pub var walks: List<List<Card>> = []
 
-// Each traveler's route in the latest walk, and how far through it they are.
+// Each traveler's route in the latest walk. playback.stet has how far through it they are.
 pub var routes: List<List<Leg>> = @plan.puzzle.routes([])
-pub var cue = Cue {}
-var pace = 1.0
 
 // The turn that the player is looking into.
 pub var studied: Turn? = none
 
 pub live has_story = not @routes[0].is_empty()
-pub live turns_done: List<Turn> = List.filled_by(@cue.legs_done(), turns_at).flat_map(it => it)
+
+pub live turns_done: List<Turn> =
+  List.filled_by(playback.cue.legs_done(), turns_at).flat_map(it => it)
+
 pub live can_arrange = @phase is :planning | :lost
 pub live is_settling = @phase is :lost | :arrived and settle.running
 pub live can_hint = @can_arrange and not @walks.is_empty()
@@ -51,7 +50,7 @@ tested claim if @phase is :lost | :arrived {
 }
 
 // A walk ends on the cue that the paintings draw, and that's tested in every village.
-tested claim if @phase is :lost | :arrived { @cue == Cue.at_end(@routes) }
+tested claim if @phase is :lost | :arrived { playback.cue == Cue.at_end(@routes) }
 
 pub fn turns_at(gesture: Int) -> List<Turn> {
   List.filled_by(@routes.size, who => Turn {
@@ -67,60 +66,14 @@ pub fn goal_of(role: Role) -> Landmark { @plan.puzzle.errands()[Int(role)].goal 
 
 pub fn is_at_goal(turn: Turn) -> Bool { turn.leg.end() == goal_of(turn.role).at }
 
-fn requested_party() -> Party {
-  if router.query("travelers") == "2" { :two } else { :one }
-}
-
-fn requested_puzzle() -> PuzzleId? {
-  text = try router.query("village")
-  PuzzleId { village: try VillageNumber.of(try text.to_int()), party: requested_party() }
-}
-
-fn address_of(puzzle: PuzzleId) -> Href {
-  if puzzle.party == :one {
-    "?village={puzzle.village}"
-  } else {
-    "?village={puzzle.village}&travelers=2"
-  }
-}
-
-task follow_address {
-  restart on router.url
-
-  match requested_puzzle() {
-    some(puzzle) => open(puzzle)
-    none => router.replace(address_of(album.first_unfinished(requested_party())))
-  }
-}
-
-// Back and Forward can revive a page just as it was left, though later pages have saved since.
-task follow_history {
-  window.on_pageshow(event => if event.persisted { reopen() })
-}
-
-fn reopen() {
-  album.read_again()
-  shelf.forget_failure()
-  open(@id)
-
-  // An album that holds a refused painting won't read again, so only a new page can catch up.
-  if not album.refused.is_empty() { window.location.reload() }
-}
-
-pub fn go_to(puzzle: PuzzleId) {
-  if puzzle == @id { open(puzzle) } else { router.push(address_of(puzzle)) }
-}
-
-pub fn go_to_village(village: VillageNumber) { go_to(PuzzleId { ..@id, village }) }
-
 // A puzzle that has been solved opens on its finished painting, and any other as it was left.
-fn open(puzzle: PuzzleId) {
+pub fn open(puzzle: PuzzleId) {
   @id = puzzle
   take_fresh_sheet()
   @walks = album.walks_in(puzzle) else return resume_work()
   _ = @plan.arrange(@walks[@walks.size - 1])
   @routes = @plan.puzzle.routes(@plan.gestures())
-  @cue = Cue.at_end(@routes)
+  playback.skip_to(Cue.at_end(@routes))
   @phase = :arrived
 }
 
@@ -139,7 +92,7 @@ pub fn take_fresh_sheet() {
   @plan = Plan(@id.puzzle())
   @walks = []
   @routes = @plan.puzzle.routes([])
-  @cue = Cue {}
+  playback.rewind()
   call_back()
 }
 
@@ -180,27 +133,21 @@ pub fn go_on() {
   if @is_settling { return }
   match @phase {
     :planning => send()
-    :walking => hurry()
+    :walking => playback.hurry()
     :lost => arrange([])
-    :arrived => go_to_village(@id.village % last_village + 1)
+    :arrived => address.push(PuzzleId { ..@id, village: @id.village % last_village + 1 })
   }
 }
 
 fn send() {
   if @phase != :planning or @plan.cards.is_empty() { return }
   @routes = @plan.puzzle.routes(@plan.gestures())
-  @cue = Cue {}
-  @pace = 1.0
+  playback.rewind()
   @studied = none
   @phase = :walking
 
   // If the walk is cut short, this is the row to come back to, whatever another tab has laid out.
   keep_work()
-}
-
-// The bow can't be hurried, so a double click on Send doesn't spoil the walk.
-fn hurry() {
-  if @cue.act != :bow { @pace = hurried_pace }
 }
 
 // The buttons change their meaning as a walk ends, so they rest until the hurrying has stopped.
@@ -213,7 +160,7 @@ pub action settle() {
 task walk {
   run while @phase == :walking
 
-  for beat in beats(@routes) { await perform(beat) }
+  for beat in beats(@routes) { await playback.perform(beat) }
   settle()
   @walks.push(@plan.cards)
   if @plan.arrives() {
@@ -224,18 +171,5 @@ task walk {
     @phase = :lost
     @studied = last_turns().first_where(it => not is_at_goal(it))
     keep_work()
-  }
-}
-
-fn perform(beat: Beat) {
-  @cue = Cue { leg: beat.leg, act: beat.act }
-  var last_frame = await Window.next_frame()
-  while @cue.part < 1.0 {
-    now = await Window.next_frame()
-
-    // A hidden tab gets no frames, so a long gap counts as a short one.
-    seconds = min(now - last_frame, 100.0) / 1000.0
-    @cue.part = min(@cue.part + seconds * @pace / beat.seconds, 1.0)
-    last_frame = now
   }
 }

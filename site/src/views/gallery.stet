@@ -4,6 +4,7 @@ import widgets/dialog { Dialog }
 import ../album
 import ../art/sheet { Sheet }
 import ../game
+import ../navigation
 import ../rules/seeding { PuzzleId }
 import ./painting { Painting, title }
 
@@ -29,7 +30,7 @@ pub view Gallery(on.close) {
         <Picture
           id={id}
           on.choose={
-            game.go_to(id)
+            navigation.go_to(id)
             on.close()
           }
         />

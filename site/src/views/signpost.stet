@@ -1,6 +1,7 @@
 // The title, and the way to the other puzzles.
 import icons { Icon }
 import ../game
+import ../navigation
 import ../rules/seeding { Party, PuzzleId, last_village }
 import ./gallery { Gallery }
 import ./help { Help }
@@ -17,7 +18,7 @@ pub view Signpost() {
         aria-label="Previous village"
         data-tip="Previous village"
         disabled={game.id.village == 1}
-        on.click={game.go_to_village(game.id.village - 1)}
+        on.click={navigation.go_to_village(game.id.village - 1)}
       >
         <Icon name={icons.chevron_left}/>
       </button>
@@ -27,7 +28,7 @@ pub view Signpost() {
         aria-label="Next village"
         data-tip="Next village"
         disabled={game.id.village == last_village}
-        on.click={game.go_to_village(game.id.village + 1)}
+        on.click={navigation.go_to_village(game.id.village + 1)}
       >
         <Icon name={icons.chevron_right}/>
       </button>
@@ -52,7 +53,7 @@ view Choice(party: Party, label: Str, children: view()) {
     aria-label={label}
     data-tip={label}
     aria-pressed={game.id.party == party}
-    on.click={if game.id.party != party { game.go_to(PuzzleId { ..game.id, party }) }}
+    on.click={if game.id.party != party { navigation.go_to(PuzzleId { ..game.id, party }) }}
   >
     children()
   </button>

@@ -7,6 +7,7 @@ import ../art/trail { footprints }
 import ../art/vector { Vector }
 import ../game
 import ../journey { Cue }
+import ../playback
 import ../rules/puzzle { Card }
 import ../rules/things { marks }
 import ../rules/village { Leg }
@@ -18,14 +19,14 @@ pub view Stage(sheet: Sheet) {
   live village = @puzzle.village
   live actors = cast(@puzzle, game.routes, sheet)
   live poses =
-    @actors.map(it => if game.phase == :planning { it.waiting } else { it.pose(game.cue) })
+    @actors.map(it => if game.phase == :planning { it.waiting } else { it.pose(playback.cue) })
 
   // The last shrug's mark stays up while the player thinks, so it's placed for where the walk ends.
   // Two travelers come to rest after every gesture, and their marks are placed afresh each time.
   live rest = if @actors.size == 1 {
     Cue.at_end(game.routes)
   } else {
-    Cue { leg: game.cue.leg, act: :regard }
+    Cue { leg: playback.cue.leg, act: :regard }
   }
 
   live question_places = if game.has_story {
@@ -34,13 +35,13 @@ pub view Stage(sheet: Sheet) {
     []
   }
 
-  if game.cue.act is :look | :walk {
+  if playback.cue.act is :look | :walk {
     for actor in @actors {
       <Survey
         village={@village}
-        leg={actor.legs[game.cue.leg]}
+        leg={actor.legs[playback.cue.leg]}
         sheet={sheet}
-        part={game.cue.searched()}
+        part={playback.cue.searched()}
         is_brief={@actors.size > 1}
       />
     }
@@ -53,7 +54,9 @@ pub view Stage(sheet: Sheet) {
       data-role={actor.role.name}
       fill={Pigment.of_prints(actor.role).color}
     >
-      for i, walked in actor.trodden(game.cue) key i { <path d={footprints(walked, actor.role)}/> }
+      for i, walked in actor.trodden(playback.cue) key i {
+        <path d={footprints(walked, actor.role)}/>
+      }
     </g>
   }
 
@@ -63,14 +66,14 @@ pub view Stage(sheet: Sheet) {
   }
   for who, actor in @actors {
     <Air actor={actor} sheet={sheet} above={@poses[who].at}/>
-    if game.phase is :walking | :lost and actor.is_puzzled(game.cue) {
+    if game.phase is :walking | :lost and actor.is_puzzled(playback.cue) {
       mark = @poses[who].at + @question_places[who]
       <text class="puzzled" data-role={actor.role.name} x={mark.x} y={mark.y + 14.0}>"?"</text>
     }
   }
-  if game.cue.act is :look | :walk {
+  if playback.cue.act is :look | :walk {
     if @actors is [alone] {
-      <Labels village={@village} leg={alone.legs[game.cue.leg]} sheet={sheet}/>
+      <Labels village={@village} leg={alone.legs[playback.cue.leg]} sheet={sheet}/>
     }
   } else if game.studied is some(turn) {
     <Labels village={@village} leg={turn.leg} sheet={sheet} standing={@poses.map(it => it.at)}/>
@@ -80,7 +83,7 @@ pub view Stage(sheet: Sheet) {
 // The gestures that are still to be followed go along with the traveler. A friend has just the
 // next, and none before the walk, when it would hide the things that they're among.
 view Air(actor: Actor, sheet: Sheet, above: Vector) {
-  live spent = if game.phase == :planning { 0 } else { game.cue.legs_done() }
+  live spent = if game.phase == :planning { 0 } else { playback.cue.legs_done() }
   live left: List<Card> = game.plan.cards[@spent..]
   live cards: List<Card> = if actor.role == :traveler {
     @left
@@ -94,7 +97,7 @@ view Air(actor: Actor, sheet: Sheet, above: Vector) {
         actor.legs,
         sheet,
         in_the_air(sheet, above, i, @cards.size),
-        if i == 0 { game.cue.recognized() } else { 0.0 },
+        if i == 0 { playback.cue.recognized() } else { 0.0 },
       )
       <AirStroke
         stroke={game.plan.puzzle.hand[card]}
@@ -109,7 +112,7 @@ view Air(actor: Actor, sheet: Sheet, above: Vector) {
 
 // The stroke that's being followed flies over to its twin in the landmark, and covers it exactly.
 fn flight(legs: [Leg], sheet: Sheet, from: Vector, part: F64) -> (Vector, F64) {
-  leg = legs.get(game.cue.leg) else return (from, air_scale)
+  leg = legs.get(playback.cue.leg) else return (from, air_scale)
   found = leg.found else return (from, air_scale)
   twin = marks(found.thing).first_where(it => it.stroke == leg.stroke)
     else panic("the traveler picked something that doesn't match")

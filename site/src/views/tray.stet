@@ -2,10 +2,11 @@
 import icons { Icon }
 import extra/sortable { Move, Sortable }
 import ../art/paint { daubs }
+import ../download { save_painting }
 import ../game
+import ../playback
 import ../rules/puzzle { Card }
 import ../rules/seeding { last_village }
-import ../saving { save_painting }
 import ./ink { Glyph, Layers }
 
 pub view Tray() {
@@ -74,7 +75,7 @@ action cross_out() {
 fn next_step() -> Str {
   match game.phase {
     :planning => "Send them off"
-    :walking => if game.cue.act == :bow { "They bow…" } else { "Hurry them along" }
+    :walking => if playback.cue.act == :bow { "They bow…" } else { "Hurry them along" }
     :lost => "Start over"
     :arrived => if game.id.village == last_village {
       "Back to the first village"
