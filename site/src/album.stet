@@ -45,10 +45,6 @@ fn write_album(album: Album) -> Text {
 live for_one = storage.slot("album", Album {}, from_text: read_album, to_text: write_album)
 live for_two = storage.slot("album-two", Album {}, from_text: read_album, to_text: write_album)
 
-// The paintings that the browser wouldn't save. Each is still shown, and its album's next save
-// takes it along.
-pub var refused = List<PuzzleId>()
-
 fn entries_for(party: Party) -> List<Entry> {
   if party == :one { @for_one.value.entries } else { @for_two.value.entries }
 }
@@ -63,22 +59,18 @@ pub fn read_again() {
   @for_two.read_again()
 }
 
-// Returns false if the browser wouldn't save it.
+// Returns false if the browser wouldn't save it. The album shows it all the same.
 pub fn keep(id: PuzzleId, walks: [List<Card>]) -> Bool {
   // This replaces the puzzle's last painting, so it has to be one that will open.
   require is_painting(id, walks)
 
   entry = Entry { village: id.village, walks }
-  is_saved = if id.party == :one {
-    @for_one.change(album => album.put(entry))
-    not @for_one.has_failed
-  } else {
-    @for_two.change(album => album.put(entry))
-    not @for_two.has_failed
-  }
+  if id.party == :one { save_in(@for_one, entry) } else { save_in(@for_two, entry) }
+}
 
-  if is_saved { @refused.retain(it => it.party != id.party) } else { @refused.push(id) }
-  is_saved
+fn save_in(slot: storage.slot<Album>, entry: Entry) -> Bool {
+  slot.change(album => album.put(entry))
+  not slot.has_failed
 }
 
 fn Album.put(edit self, entry: Entry) {

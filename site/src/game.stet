@@ -1,6 +1,5 @@
 // The state of play in the puzzle that's open.
 import ./address
-import ./album
 import ./journey { Cue, beats }
 import ./playback
 import ./rules/plan { Plan }
@@ -8,7 +7,7 @@ import ./rules/puzzle { Card, Role }
 import ./rules/seeding { PuzzleId, last_village }
 import ./rules/village { Landmark, Leg }
 import ./rules/work { Work }
-import ./shelf
+import ./saves
 
 pub type Phase = planning | walking | lost | arrived
 
@@ -37,8 +36,6 @@ pub live can_arrange = @phase is :planning | :lost
 pub live is_settling = @phase is :lost | :arrived and settle.running
 pub live can_hint = @can_arrange and not @walks.is_empty()
 pub live can_cross_out = @can_hint and @plan.has_spare()
-pub live is_unsaved = album.refused.has(@id) or (shelf.has_failed and @phase != :arrived)
-live has_painting = album.walks_in(@id) is not none
 
 // The walk that's shown is the rules' own, for the row that's laid out.
 tested claim @phase == :planning or @routes == @plan.puzzle.routes(@plan.gestures())
@@ -67,25 +64,27 @@ pub fn goal_of(role: Role) -> Landmark { @plan.puzzle.errands()[Int(role)].goal 
 pub fn is_at_goal(turn: Turn) -> Bool { turn.leg.end() == goal_of(turn.role).at }
 
 // A puzzle that has been solved opens on its finished painting, and any other as it was left.
-pub fn open(puzzle: PuzzleId) {
-  @id = puzzle
+pub fn open(id: PuzzleId) {
+  @id = id
   take_fresh_sheet()
-  @walks = album.walks_in(puzzle) else return resume_work()
-  _ = @plan.arrange(@walks[@walks.size - 1])
+  match saves.kept_for(id) {
+    :painting(walks) => show_painting(walks)
+    :work(work) => resume(work)
+    :nothing => {}
+  }
+}
+
+fn show_painting(walks: [List<Card>]) {
+  @walks = walks
+  _ = @plan.arrange(walks[walks.size - 1])
   @routes = @plan.puzzle.routes(@plan.gestures())
   playback.skip_to(Cue.at_end(@routes))
   @phase = :arrived
 }
 
-fn resume_work() {
-  work = shelf.work_in(@id) else return
+fn resume(work: Work) {
   @plan = work.resume(@plan.puzzle) else return
   @walks = work.tries
-}
-
-// Only a change calls this, so a tab that's just looking never undoes another's work.
-fn keep_work() {
-  if not @has_painting { shelf.keep(@id, Work.of(@plan, @walks)) }
 }
 
 pub fn take_fresh_sheet() {
@@ -100,7 +99,7 @@ pub fn take_fresh_sheet() {
 pub fn arrange(cards: [Card]) {
   if not @can_arrange or not @plan.arrange(cards) { return }
   call_back()
-  keep_work()
+  saves.keep_work()
 }
 
 fn call_back() {
@@ -118,14 +117,14 @@ pub fn hint() {
   if not @can_hint { return }
   @plan.take_hint()
   call_back()
-  keep_work()
+  saves.keep_work()
 }
 
 pub fn cross_out() {
   if not @can_cross_out { return }
   @plan.cross_out()
   call_back()
-  keep_work()
+  saves.keep_work()
 }
 
 // This is what the main button does.
@@ -147,7 +146,7 @@ fn send() {
   @phase = :walking
 
   // If the walk is cut short, this is the row to come back to, whatever another tab has laid out.
-  keep_work()
+  saves.keep_work()
 }
 
 // The buttons change their meaning as a walk ends, so they rest until the hurrying has stopped.
@@ -166,10 +165,10 @@ task walk {
   if @plan.arrives() {
     @phase = :arrived
     @studied = none
-    if album.keep(@id, @walks) { shelf.keep(@id, none) }
+    saves.keep_painting()
   } else {
     @phase = :lost
     @studied = last_turns().first_where(it => not is_at_goal(it))
-    keep_work()
+    saves.keep_work()
   }
 }

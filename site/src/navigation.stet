@@ -2,10 +2,9 @@
 import browser
 import router
 import ./address
-import ./album
 import ./game
 import ./rules/seeding { PuzzleId, VillageNumber }
-import ./shelf
+import ./saves
 
 pub fn go_to(id: PuzzleId) {
   if id == game.id { game.open(id) } else { address.push(id) }
@@ -28,10 +27,7 @@ task follow_history {
 }
 
 fn reopen() {
-  album.read_again()
-  shelf.forget_failure()
+  has_caught_up = saves.catch_up()
   game.open(game.id)
-
-  // An album that holds a refused painting won't read again, so only a new page can catch up.
-  if not album.refused.is_empty() { window.location.reload() }
+  if not has_caught_up { window.location.reload() }
 }

@@ -4,9 +4,6 @@ import json
 import ./rules/seeding { PuzzleId }
 import ./rules/work { Work }
 
-// Whether the browser refused the latest save.
-pub var has_failed = false
-
 fn key_of(id: PuzzleId) -> Text {
   if id.party == :one { "work/{id.village}" } else { "work-two/{id.village}" }
 }
@@ -18,11 +15,9 @@ pub proof fn keys_are_apart(id: PuzzleId, other: PuzzleId) {
 
 pub fn work_in(id: PuzzleId) -> Work? { json.try_decode<Work>(try Storage.get(:local, key_of(id))) }
 
-// Keeping none clears the puzzle's place.
-pub fn keep(id: PuzzleId, work: Work?) {
+// Keeping none clears the puzzle's place. Returns false if the browser wouldn't save it.
+pub fn keep(id: PuzzleId, work: Work?) -> Bool {
   claim before Storage.set(_, key, _) { key == key_of(id) }
 
-  @has_failed = not Storage.set(:local, key_of(id), work.map(it => json.encode(it)))
+  Storage.set(:local, key_of(id), work.map(it => json.encode(it)))
 }
-
-pub fn forget_failure() { @has_failed = false }

@@ -2,6 +2,7 @@
 import ../game { Turn }
 import ../rules/puzzle { Role, gestures_of }
 import ../rules/things { Thing }
+import ../saves
 import ./ink { Portrait }
 import ./walker { Likeness }
 
@@ -79,9 +80,9 @@ fn place_name(turn: Turn) -> Text {
 // No news can crowd out the warning, though the neighbor's shares the line with it.
 fn detail() -> Text {
   match neighbors_news() {
-    some((news, _)) if game.is_unsaved => "{news} Your work isn't saved."
+    some((news, _)) if saves.is_at_risk => "{news} Your work isn't saved."
     some((news, afterword)) => news + afterword
-    none if game.is_unsaved =>
+    none if saves.is_at_risk =>
       "This browser isn't saving your work, so it will be lost if you leave."
     none => guidance()
   }
