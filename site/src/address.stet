@@ -1,7 +1,8 @@
 // Which puzzle the page's address names, and how to go to another's.
 import router
 import ./album
-import ./rules/seeding { Party, PuzzleId, VillageNumber }
+import ./rules/puzzle { Party }
+import ./rules/seeding { PuzzleId, VillageNumber }
 
 // An address that names no village means the first that has no painting.
 pub fn puzzle() -> PuzzleId { named_puzzle() else album.first_unfinished(party()) }

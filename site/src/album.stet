@@ -3,8 +3,8 @@
 import json { Json, RawJson }
 import storage
 import ./rules/plan { Plan }
-import ./rules/puzzle { Card }
-import ./rules/seeding { Party, PuzzleId, VillageNumber, last_village }
+import ./rules/puzzle { Card, Party }
+import ./rules/seeding { PuzzleId, VillageNumber, last_village }
 
 data Entry { village: VillageNumber, walks: List<List<Card>> }
 Entry is Json

@@ -1,9 +1,9 @@
 // The state of play in the puzzle that's open.
+import ./acting/actors { beats, last_cue }
 import ./address
-import ./journey { Cue, beats }
 import ./playback
 import ./rules/plan { Plan }
-import ./rules/puzzle { Card, Role }
+import ./rules/puzzle { Card, Errand, Role }
 import ./rules/seeding { PuzzleId, last_village }
 import ./rules/village { Landmark, Leg }
 import ./rules/work { Work }
@@ -37,6 +37,9 @@ pub live is_settling = @phase is :lost | :arrived and settle.running
 pub live can_hint = @can_arrange and not @walks.is_empty()
 pub live can_cross_out = @can_hint and @plan.has_spare()
 
+// The views may ask either one how many travelers there are.
+tested claim @plan.puzzle.party() == @id.party
+
 // The walk that's shown is the rules' own, for the row that's laid out.
 tested claim @phase == :planning or @routes == @plan.puzzle.routes(@plan.gestures())
 
@@ -47,7 +50,7 @@ tested claim if @phase is :lost | :arrived {
 }
 
 // A walk ends on the cue that the paintings draw, and that's tested in every village.
-tested claim if @phase is :lost | :arrived { playback.cue == Cue.at_end(@routes) }
+tested claim if @phase is :lost | :arrived { playback.cue == last_cue(@plan.puzzle, @routes) }
 
 pub fn turns_at(gesture: Int) -> List<Turn> {
   List.filled_by(@routes.size, who => Turn {
@@ -59,7 +62,9 @@ pub fn turns_at(gesture: Int) -> List<Turn> {
 
 pub fn last_turns() -> List<Turn> { turns_at(@routes[0].size - 1) }
 
-pub fn goal_of(role: Role) -> Landmark { @plan.puzzle.errands()[Int(role)].goal }
+pub fn errand_of(role: Role) -> Errand { @plan.puzzle.errands()[Int(role)] }
+
+pub fn goal_of(role: Role) -> Landmark { errand_of(role).goal }
 
 pub fn is_at_goal(turn: Turn) -> Bool { turn.leg.end() == goal_of(turn.role).at }
 
@@ -78,7 +83,7 @@ fn show_painting(walks: [List<Card>]) {
   @walks = walks
   _ = @plan.arrange(walks[walks.size - 1])
   @routes = @plan.puzzle.routes(@plan.gestures())
-  playback.skip_to(Cue.at_end(@routes))
+  playback.skip_to(last_cue(@plan.puzzle, @routes))
   @phase = :arrived
 }
 
@@ -159,7 +164,7 @@ pub action settle() {
 task walk {
   run while @phase == :walking
 
-  for beat in beats(@routes) { await playback.perform(beat) }
+  for beat in beats(@plan.puzzle, @routes) { await playback.perform(beat) }
   settle()
   @walks.push(@plan.cards)
   if @plan.arrives() {

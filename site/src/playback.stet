@@ -1,5 +1,5 @@
 // Plays a walk's beats, a frame at a time.
-import ./journey { Beat, Cue }
+import ./acting/journey { Beat, Cue }
 
 const hurried_pace = 6.0
 

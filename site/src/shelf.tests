@@ -3,8 +3,8 @@ import random
 import test_tabs { BrowserTab, css, open_tab, wait }
 import ./playing { crossed_out, detail, direct, headline, mime, row, send, spell }
 import ./rules/plan { Plan }
-import ./rules/puzzle { Card }
-import ./rules/seeding { Party, PuzzleId }
+import ./rules/puzzle { Card, Party }
+import ./rules/seeding { PuzzleId }
 import ./rules/work { Work }
 
 with test_tabs

@@ -1,4 +1,5 @@
-import ../journey { Cue, Pose, pose_at }
+import ../acting/alone
+import ../acting/journey { Cue, Pose }
 import ../rules/model { viewpoints }
 import ../rules/puzzle { Role }
 import ../rules/seeding { last_village, puzzle_for }
@@ -61,7 +62,7 @@ fn expect_polite_endings(leg: Leg, trail: Trail, village: Village, sheet: Sheet)
   var legs: List<Leg> = [leg], trails: List<Trail> = [trail]
   unseen = Stroke.all.first_where(stroke => village.pick(leg.end(), stroke) is none)
   for shrugs in 0..=2 {
-    pose = pose_at(trails, Cue.at_end([legs]))
+    pose = alone.pose(trails, Cue.at_end(alone.beats(legs)))
     expect_a_clear_view(pose, shrugs > 0, village, sheet)
     expect (sheet.place(leg.end()) + Vector(0, 48) - pose.at).length() < 90.0
     expect pose.faces_left == (sheet.place(leg.end()).x < pose.at.x)

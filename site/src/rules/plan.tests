@@ -1,5 +1,6 @@
 import ./first_village { first_puzzle }
-import ./seeding { Party, VillageNumber, last_village, puzzle_for }
+import ./puzzle { Party }
+import ./seeding { VillageNumber, last_village, puzzle_for }
 
 test "a row can't be too long, repeat a card, or use one that isn't in the hand" {
   var plan = Plan(first_puzzle)

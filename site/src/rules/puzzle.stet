@@ -6,6 +6,9 @@ import ./village { Landmark, Leg, Village }
 // A card is one gesture of a hand, named by its position there.
 pub type Card = Int
 
+// How many travelers a puzzle has. Ask this, rather than count errands or look for a friend.
+pub type Party = one | two
+
 // Where there's a list with an item for each of them, it's in this order.
 pub table Role | label: Str {
   traveler     | "Traveler"
@@ -120,15 +123,14 @@ pub fn Puzzle.checked(
   Puzzle { village, goal, friend, hand, room: solution.size, solution }
 }
 
+pub fn Puzzle.party(self) -> Party {
+  if @friend is none { :one } else { :two }
+}
+
 // The traveler's errand, and then any friend's.
 pub fn Puzzle.errands(self) -> List<Errand> {
   first = Errand { start: @village.start, goal: @goal }
   if @friend is some(friend) { [first, friend] } else { [first] }
-}
-
-// The thing that any friend begins at.
-pub fn Puzzle.home(self) -> Landmark? {
-  @village.landmarks.first_where(it => it.at == @friend?.start)
 }
 
 // The legs that each of them walks, in the order of their errands.

@@ -4,7 +4,7 @@ import random { Rng }
 import ./first_village { first_puzzle }
 import ./layout
 import ./pairing
-import ./puzzle { Card, Puzzle, unused_card }
+import ./puzzle { Card, Party, Puzzle, unused_card }
 import ./sight { Point }
 import ./things { Stroke, Thing, marks }
 import ./village { Village }
@@ -13,7 +13,6 @@ pub const last_village = 999
 pub type VillageNumber = Int where 1 <= it <= last_village
 
 // Every village has a puzzle for one traveler, and another for two.
-pub type Party = one | two
 pub data PuzzleId { village: VillageNumber, party: Party = :one }
 
 pub fn PuzzleId.puzzle(self) -> Puzzle { puzzle_for(@village, party: @party) }

@@ -1,10 +1,9 @@
 // A village with its walks on it. The game, the album and a saved file all show this same view.
-import ../actors { cast }
+import ../acting/actors { cast, last_cue }
 import ../art/finishing
 import ../art/paint { Pigment }
 import ../art/sheet { Sheet }
 import ../art/trail { footprints }
-import ../journey { Cue }
 import ../rules/puzzle { Card, Puzzle, Role, gestures_of }
 import ../rules/things { Thing }
 import ../rules/village { Leg }
@@ -24,7 +23,7 @@ pub view Painting(
   under_way: [Leg] = [],
 ) {
   live village = puzzle.village
-  live home: List<Thing> = if puzzle.home() is some(it) { [it.thing] } else { [] }
+  live begun_at = things_begun_at(puzzle)
   live tries = walks.map(row => puzzle.routes(gestures_of(row, puzzle.hand)))
   live routes = @tries.last() else []
   live is_finished = walks.last() is some(row) and puzzle.is_way(row)
@@ -46,12 +45,12 @@ pub view Painting(
   <Landmarks
     village={@village}
     sheet={sheet}
-    visited={things_found(@visits) + @home}
+    visited={things_found(@visits) + @begun_at}
     is_finished={@is_finished}
   />
   if @is_finished {
     for actor in cast(puzzle, @routes, sheet) {
-      <Traveler role={actor.role} pose={actor.pose(Cue.at_end(@routes))}/>
+      <Traveler role={actor.role} pose={actor.pose(last_cue(puzzle, @routes))}/>
     }
     <Inscription number={number} puzzle={puzzle} routes={@routes}/>
   }
@@ -63,13 +62,19 @@ pub fn title(puzzle: Puzzle) -> Text {
 
 fn things_found(legs: [Leg]) -> List<Thing> { legs.filter_map(leg => leg.found?.thing) }
 
+// Only a friend begins at a thing.
+fn things_begun_at(puzzle: Puzzle) -> List<Thing> {
+  starts = puzzle.errands().map(it => it.start)
+  puzzle.village.landmarks.filter(it => starts.has(it.at)).map(it => it.thing)
+}
+
 // The footprints go as far as the traveler did, which after a last find is a little short of it.
 view OldWalk(puzzle: Puzzle, sheet: Sheet, routes: [List<Leg>]) {
   for actor in cast(puzzle, routes, sheet) {
     <path
       class="old-walk"
       fill={Pigment.of_prints(actor.role).color}
-      d={actor.trodden(Cue.at_end(routes)).map(it => footprints(it, actor.role)).join(" ")}
+      d={actor.trodden(last_cue(puzzle, routes)).map(it => footprints(it, actor.role)).join(" ")}
     />
   }
 }
@@ -85,7 +90,7 @@ view Road(puzzle: Puzzle, sheet: Sheet, routes: [List<Leg>]) {
       </g>
     }
     for actor in cast(puzzle, routes, sheet) {
-      for i, it in actor.trodden(Cue.at_end(routes)) if it.size > 1 key i {
+      for i, it in actor.trodden(last_cue(puzzle, routes)) if it.size > 1 key i {
         <g class="road" data-role={actor.role.name}>
           <Layers layers={finishing.road(it, actor.role)}/>
         </g>
@@ -101,9 +106,9 @@ view Inscription(number: Int, puzzle: Puzzle, routes: [List<Leg>]) {
     font-style="italic"
     fill={Pigment.ink.color}
   >
-    if routes is [legs] {
+    if puzzle.party() == :one {
       <text x="94" y="53" font-size="32">{title(puzzle)}</text>
-      <text x="95" y="78" font-size="18">{by_way_of(legs)}</text>
+      <text x="95" y="78" font-size="18">{by_way_of(routes[0])}</text>
     } else {
       <text x="94" y="48" font-size="28">{title(puzzle)}</text>
       for who, legs in routes key who {

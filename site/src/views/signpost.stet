@@ -2,7 +2,8 @@
 import icons { Icon }
 import ../game
 import ../navigation
-import ../rules/seeding { Party, PuzzleId, last_village }
+import ../rules/puzzle { Party }
+import ../rules/seeding { PuzzleId, last_village }
 import ./gallery { Gallery }
 import ./help { Help }
 

@@ -1,6 +1,7 @@
 // Each traveler's sketch of the place that they want.
 import ../game { Turn }
 import ../rules/puzzle { Role, gestures_of }
+import ../rules/sight { Point }
 import ../rules/things { Thing }
 import ../saves
 import ./ink { Portrait }
@@ -62,7 +63,7 @@ fn headline_for_two() -> Text {
 }
 
 fn where_they_ended(turns: [Turn]) -> Text {
-  places = turns.map(place_name)
+  places = turns.map(it => place_name(it.leg.end()))
   match turns.find_where(game.is_at_goal) {
     some(who) => "Only the {turns[who].role.name} is right, at the {places[who]}. "
       + "The {turns[1 - who].role.name} is at the {places[1 - who]}."
@@ -72,9 +73,8 @@ fn where_they_ended(turns: [Turn]) -> Text {
   }
 }
 
-fn place_name(turn: Turn) -> Text {
-  game.plan.puzzle.village.landmarks.first_where(it => it.at == turn.leg.end())?.thing.label
-    else "start"
+fn place_name(place: Point) -> Text {
+  game.plan.puzzle.village.landmarks.first_where(it => it.at == place)?.thing.label else "start"
 }
 
 // No news can crowd out the warning, though the neighbor's shares the line with it.
@@ -104,15 +104,14 @@ fn neighbors_news() -> (Text, Text)? {
 }
 
 fn guidance() -> Text {
-  home = game.plan.puzzle.home()
-  match game.phase {
-    :planning | :walking if home is some(it) =>
-      "Both follow every gesture. The friend begins at the {it.thing.label}."
-    :planning | :walking =>
+  match (game.phase, game.id.party) {
+    (:planning | :walking, :one) =>
       "Each gesture sends them to the nearest thing in sight with that black stroke."
-    :lost if home is not none => "Change your directions to call them back."
-    :lost => "Change your directions to call them back. A wrong turn can be part of the way."
-    :arrived => "They bow their thanks, and the footprints dry."
+    (:planning | :walking, :two) => "Both follow every gesture. The friend begins at the {place_name(game.errand_of(:friend).start)}."
+    (:lost, :one) =>
+      "Change your directions to call them back. A wrong turn can be part of the way."
+    (:lost, :two) => "Change your directions to call them back."
+    (:arrived, _) => "They bow their thanks, and the footprints dry."
   }
 }
 

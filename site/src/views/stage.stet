@@ -1,33 +1,38 @@
 // Everything that moves, drawn over the painting.
-import ../actors { Actor, cast }
+import ../acting/actors { Actor, cast, next_rest }
 import ../art/paint { Pigment }
 import ../art/question
 import ../art/sheet { Sheet }
 import ../art/trail { footprints }
 import ../art/vector { Vector }
 import ../game
-import ../journey { Cue }
 import ../playback
-import ../rules/puzzle { Card }
+import ../rules/puzzle { Card, Role }
 import ../rules/things { marks }
 import ../rules/village { Leg }
 import ./survey { Labels, Survey }
 import ./walker { AirStroke, Traveler, air_scale, in_the_air }
 
+// A choice that's drawn on the village. `chooser` is who's making it now, if anyone is. Its labels
+// keep off those whose feet are in `standing`.
+data Diagram {
+  key chooser: Role?,
+  leg: Leg,
+  part: F64 = 1.0,
+  is_brief: Bool = false,
+  standing: List<Vector> = [],
+}
+
 pub view Stage(sheet: Sheet) {
   live puzzle = game.plan.puzzle
   live village = @puzzle.village
+  live gesture = playback.cue.leg
   live actors = cast(@puzzle, game.routes, sheet)
   live poses =
-    @actors.map(it => if game.phase == :planning { it.waiting } else { it.pose(playback.cue) })
+    @actors.map(it => if game.phase == :planning { it.waiting() } else { it.pose(playback.cue) })
 
-  // The last shrug's mark stays up while the player thinks, so it's placed for where the walk ends.
-  // Two travelers come to rest after every gesture, and their marks are placed afresh each time.
-  live rest = if @actors.size == 1 {
-    Cue.at_end(game.routes)
-  } else {
-    Cue { leg: playback.cue.leg, act: :regard }
-  }
+  // A shrug's mark stays up while the player thinks, so it's placed for where they come to rest.
+  live rest = next_rest(@puzzle, game.routes, @gesture)
 
   live question_places = if game.has_story {
     question.place_each(@actors.map(it => it.pose(@rest).at), @village, sheet)
@@ -35,18 +40,23 @@ pub view Stage(sheet: Sheet) {
     []
   }
 
-  if playback.cue.act is :look | :walk {
-    for actor in @actors {
-      <Survey
-        village={@village}
-        leg={actor.legs[playback.cue.leg]}
-        sheet={sheet}
-        part={playback.cue.searched()}
-        is_brief={@actors.size > 1}
-      />
-    }
+  // The choices that are being made come before one that the player is looking into. Two whole
+  // diagrams at once would be a tangle, so theirs are brief.
+  live diagrams: List<Diagram> = if playback.cue.act is :look | :walk {
+    @actors.map(it => Diagram {
+      chooser: it.role,
+      leg: it.legs()[@gesture],
+      part: playback.cue.searched(),
+      is_brief: @puzzle.party() == :two,
+    })
   } else if game.studied is some(turn) {
-    <Survey village={@village} leg={turn.leg} sheet={sheet} part={1.0}/>
+    [Diagram { chooser: none, leg: turn.leg, standing: @poses.map(it => it.at) }]
+  } else {
+    []
+  }
+
+  for it in @diagrams {
+    <Survey village={@village} leg={it.leg} sheet={sheet} part={it.part} is_brief={it.is_brief}/>
   }
   for actor in @actors if game.phase != :planning {
     <g
@@ -71,12 +81,8 @@ pub view Stage(sheet: Sheet) {
       <text class="puzzled" data-role={actor.role.name} x={mark.x} y={mark.y + 14.0}>"?"</text>
     }
   }
-  if playback.cue.act is :look | :walk {
-    if @actors is [alone] {
-      <Labels village={@village} leg={alone.legs[playback.cue.leg]} sheet={sheet}/>
-    }
-  } else if game.studied is some(turn) {
-    <Labels village={@village} leg={turn.leg} sheet={sheet} standing={@poses.map(it => it.at)}/>
+  for it in @diagrams if not it.is_brief {
+    <Labels village={@village} leg={it.leg} sheet={sheet} standing={it.standing}/>
   }
 }
 
@@ -94,7 +100,7 @@ view Air(actor: Actor, sheet: Sheet, above: Vector) {
   <g class="air">
     for i, card in @cards key card {
       (at, scale) = flight(
-        actor.legs,
+        actor.legs(),
         sheet,
         in_the_air(sheet, above, i, @cards.size),
         if i == 0 { playback.cue.recognized() } else { 0.0 },

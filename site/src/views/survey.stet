@@ -9,8 +9,8 @@ import ../rules/village { Leg, Village }
 // This reaches past every corner of the sheet.
 const horizon = 1400.0
 
-// Two whole diagrams at once would be a tangle, so a brief one has only its circle.
-pub view Survey(village: Village, leg: Leg, sheet: Sheet, part: F64, is_brief: Bool = false) {
+// A brief one has only its circle.
+pub view Survey(village: Village, leg: Leg, sheet: Sheet, part: F64, is_brief: Bool) {
   live eye = sheet.place(leg.from)
   live reach = if leg.found is none { horizon } else { distance(leg.from, leg.end()) }
 
@@ -37,7 +37,7 @@ view SightLine(eye: Vector, target: Vector, candidate: Candidate) {
 
 // These are apart from their diagram, which lies on the ground, so that they can go on top of
 // everything. They keep off anyone whose feet are in `standing`.
-pub view Labels(village: Village, leg: Leg, sheet: Sheet, standing: [Vector] = []) {
+pub view Labels(village: Village, leg: Leg, sheet: Sheet, standing: [Vector]) {
   live matches = candidates(village, leg)
   live places = labels.place_each(@matches.map(it => it.landmark.at), standing, village, sheet)
 

@@ -1,11 +1,11 @@
 // The travelers, and the strokes that hang in the air above them.
+import ../acting/journey { Pose }
 import ../art/paint { Pigment }
 import ../art/sheet { Sheet }
 import ../art/strokes
 import ../art/trail { footprints }
 import ../art/traveler
 import ../art/vector { Vector }
-import ../journey { Pose }
 import ../rules/puzzle { Role }
 import ../rules/things { Stroke }
 import ./ink { Brushstroke, Layers }

@@ -1,11 +1,9 @@
-import ./art/sheet { Sheet }
-import ./art/trail { trail_of }
-import ./rules/first_village { first_puzzle }
-import ./rules/things { Stroke }
+import ../rules/first_village { first_puzzle }
+import ../rules/things { Stroke }
 
 // The first village has no ring, so that gets a shrug.
 fn script(gestures: [Stroke]) -> Text {
-  beats(first_puzzle.routes(gestures)).map(beat => "{beat.act.name} {beat.leg}").join(", ")
+  beats(first_puzzle.village.walk(gestures)).map(beat => "{beat.act.name} {beat.leg}").join(", ")
 }
 
 test "the traveler bows, and then looks before each gesture" {
@@ -24,9 +22,9 @@ test "the traveler never jumps, even from one act to the next" (sheet: Sheet) {
   legs = first_puzzle.village.walk(rows[each(0..3)])
   trails = legs.map(leg => trail_of(leg, first_puzzle.village, sheet))
   var before = trails[0][0]
-  for beat in beats([legs]) {
+  for beat in beats(legs) {
     for step in 0..=100 {
-      at = pose_at(trails, Cue { leg: beat.leg, act: beat.act, part: F64(step) / 100.0 }).at
+      at = pose(trails, Cue { leg: beat.leg, act: beat.act, part: F64(step) / 100.0 }).at
       expect (at - before).length() < 5.01
       before = at
     }

@@ -1,12 +1,13 @@
-import ./journey { beats }
-import ./rules/seeding { VillageNumber, puzzle_for }
-import ./rules/things { Stroke }
+import ../art/seating { Seating }
+import ../rules/seeding { VillageNumber, puzzle_for }
+import ../rules/things { Stroke }
 
 test "two travelers share their beats, and one may shrug while the other walks" {
   // The friend finds two things and then shrugs twice, while the traveler walks on.
   puzzle = puzzle_for(103, party: :two)
   routes = puzzle.routes([:ring, :ripple, :line, :line])
-  expect beats(routes).map(beat => beat.act.name).join(" ") == "bow" + " look walk regard".repeat(4)
+  expect beats(puzzle, routes).map(beat => beat.act.name).join(" ")
+    == "bow" + " look walk regard".repeat(4)
   actors = cast(puzzle, routes, :wide)
   for leg in 0..4 {
     (setting_off, midway) = (Cue { leg, act: :look }, Cue { leg, act: :walk, part: 0.5 })
@@ -35,9 +36,9 @@ test "two never jump, and each ends on their own spot, facing their place" (
   routes = puzzle.routes(row)
   spots = Seating(puzzle.village, sheet)
   for who, actor in cast(puzzle, routes, sheet) {
-    var before = actor.waiting.at
+    var before = actor.waiting().at
     expect before == spots.feet(Role.all[who], puzzle.errands()[who].start)
-    for beat in beats(routes) {
+    for beat in beats(puzzle, routes) {
       // These are a sixtieth of a second apart.
       steps = (beat.seconds * 60.0).to_int_clamped()
       for step in 0..=steps {
@@ -47,7 +48,7 @@ test "two never jump, and each ends on their own spot, facing their place" (
       }
     }
 
-    (end, last) = (Cue.at_end(routes), routes[who][row.size - 1])
+    (end, last) = (last_cue(puzzle, routes), routes[who][row.size - 1])
     pose = actor.pose(end)
     expect pose.at == spots.feet(Role.all[who], last.end()) and pose.stride == 0.0
     expect pose.faces_left == (sheet.place(last.end()).x < pose.at.x)
