@@ -1,6 +1,7 @@
 import ../rules/seeding { last_village, puzzle_for }
-import ../rules/things { Stroke }
+import ../rules/things { Stroke, marks }
 import ./seating { Seating }
+import ./strokes
 
 // The boxes are measured by hand. A label's is 116 by 30, and a figure's 52 by 73.
 fn is_within(apart: Vector, across: F64, down: F64) -> Bool {

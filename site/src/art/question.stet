@@ -1,8 +1,7 @@
 // The question mark that hangs by the head of a traveler who shrugs.
-import ../rules/things { marks }
 import ../rules/village { Village }
+import ./placing { Extent }
 import ./sheet { Sheet }
-import ./strokes
 import ./traveler
 import ./vector { Vector }
 
@@ -11,7 +10,7 @@ const places: List<Vector> = [
   Vector(40, -72), Vector(-40, -72), Vector(0, -92), Vector(40, -35), Vector(-40, -35),
 ]
 
-const half_size = Vector(11, 15)
+const extent = Extent { half: Vector(11, 15) }
 
 // The place that's on the sheet and covers the least ink, for a traveler who rests at `feet`.
 pub fn place(feet: Vector, village: Village, sheet: Sheet) -> Vector {
@@ -23,7 +22,7 @@ pub fn place_each(everyone: [Vector], village: Village, sheet: Sheet) -> List<Ve
   [first, second] = everyone else return everyone.map(feet => place(feet, village, sheet))
   open = ranked_places(second, village, sheet).filter(it => is_off(second + it, first))
   for mark in ranked_places(first, village, sheet).filter(it => is_off(first + it, second)) {
-    other = open.first_where(it => not is_under_mark((second + it - first - mark) / 2.0))
+    other = open.first_where(it => not extent.touches_twin(second + it - first - mark))
     return [mark, other else continue]
   }
 
@@ -31,16 +30,12 @@ pub fn place_each(everyone: [Vector], village: Village, sheet: Sheet) -> List<Ve
 }
 
 fn is_off(mark: Vector, feet: Vector) -> Bool {
-  not traveler.may_cover(mark - feet, margin: half_size)
+  not traveler.may_cover(mark - feet, margin: extent.half)
 }
 
 fn ranked_places(feet: Vector, village: Village, sheet: Sheet) -> List<Vector> {
-  ink = village.landmarks.flat_map(
-    it => marks(it.thing).flat_map(strokes.points_of).map(at => sheet.place(it.at) + at - feet)
-  )
+  ink = placing.ink_of(village.landmarks, sheet)
   places
-    .filter(it => half_size.x <= feet.x + it.x <= sheet.size().x - half_size.x)
-    .sorted_by(it => ink.count(at => is_under_mark(at - it)))
+    .filter(it => extent.half.x <= feet.x + it.x <= sheet.size().x - extent.half.x)
+    .sorted_by(it => ink.sum(line => line.count(at => extent.covers(at - feet - it))))
 }
-
-fn is_under_mark(at: Vector) -> Bool { at.x.abs() <= half_size.x and at.y.abs() <= half_size.y }

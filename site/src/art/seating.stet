@@ -3,10 +3,9 @@
 import math { tau }
 import ../rules/puzzle { Role }
 import ../rules/sight { Point }
-import ../rules/things { marks }
 import ../rules/village { Landmark, Village }
+import ./placing { is_nearest }
 import ./sheet { Sheet }
-import ./strokes
 import ./trail { grove_margin, stance }
 import ./traveler
 import ./vector { Vector }
@@ -65,6 +64,13 @@ const usual_offsets = rings([84.0, 70.0])
 // These are for a thing that's hemmed in.
 const spare_offsets = rings([100.0])
 
+// A spot has the number of points of ink that it hides, and whether another thing is nearly as
+// near.
+data Spot { feet: Vector, ink_hidden: Int, is_between_two: Bool }
+
+// Someone who's beside a thing can't hide the strokes of one that's this far from it.
+const out_of_reach = 260.0
+
 // The spots that will do, with those that hide the least ink first. Nobody hides over a sixth of a
 // stroke, so that two can't hide over a third.
 fn spots_beside(
@@ -73,24 +79,22 @@ fn spots_beside(
   village: Village,
   sheet: Sheet,
 ) -> List<Vector> {
-  ink = village.landmarks
-    .filter(it => (sheet.place(it.at) - sheet.place(landmark.at)).length() < 260.0)
-    .flat_map(
-      it => marks(it.thing).map(mark => strokes.points_of(mark).map(at => sheet.place(it.at) + at))
-    )
-  var spots = List<((Int, Bool), Vector)>()
+  middle = sheet.place(landmark.at)
+  nearby = village.landmarks.filter(it => (sheet.place(it.at) - middle).length() < out_of_reach)
+  ink = placing.ink_of(nearby, sheet)
+  var spots = List<Spot>()
   for offset in offsets {
     feet = stance(sheet, landmark.at) + offset
     if not is_open_ground(feet, village, sheet) { continue }
-    if not is_nearest(landmark, feet, 1.0, village, sheet) { continue }
-    is_between_two = not is_nearest(landmark, feet, 1.3, village, sheet)
+    if not is_nearest(landmark.at, waist(feet), village, sheet) { continue }
+    is_between_two = not is_nearest(landmark.at, waist(feet), village, sheet, lead: 1.3)
     hidden = ink.map(line => (line.count(at => traveler.may_cover(at - feet)), line.size))
-    if hidden.all(it => it.0 * 6 <= it.1) {
-      spots.push(((hidden.sum(it => it.0), is_between_two), feet))
+    if hidden.all(((count, size)) => count * 6 <= size) {
+      spots.push(Spot { feet, ink_hidden: hidden.sum(((count, _)) => count), is_between_two })
     }
   }
 
-  spots.sorted_by(it => it.0).map(it => it.1)
+  spots.sorted_by(it => (it.ink_hidden, it.is_between_two)).map(it => it.feet)
 }
 
 fn waist(feet: Vector) -> Vector { feet - Vector(0, 36) }
@@ -103,12 +107,4 @@ fn is_open_ground(feet: Vector, village: Village, sheet: Sheet) -> Bool {
         at => (sheet.place(it.center) - at).length() > F64(it.radius + grove_margin)
       )
     )
-}
-
-// Someone who stood nearer to another thing would seem to be at that one.
-fn is_nearest(landmark: Landmark, feet: Vector, lead: F64, village: Village, sheet: Sheet) -> Bool {
-  reach = (sheet.place(landmark.at) - waist(feet)).length()
-  village.landmarks.all(
-    it => it == landmark or (sheet.place(it.at) - waist(feet)).length() >= reach * lead
-  )
 }

@@ -1,5 +1,7 @@
 import ../rules/seeding { last_village, puzzle_for }
+import ../rules/things { marks }
 import ./question
+import ./strokes
 
 // What something may cover, as a box. A figure's is measured by hand, and holds either of them.
 data Patch { middle: Vector, half: Vector }

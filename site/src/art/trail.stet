@@ -1,11 +1,10 @@
 // The paths that the traveler's feet take, and the marks that they leave.
 import ../rules/puzzle { Role }
 import ../rules/sight { Point }
-import ../rules/things { marks }
 import ../rules/village { Leg, Village }
 import ./brush
+import ./placing { Ink }
 import ./sheet { Sheet }
-import ./strokes
 import ./traveler
 import ./vector { Vector }
 
@@ -33,7 +32,8 @@ fn Obstacle.new(center: Vector, radius: F64) -> Obstacle { Obstacle { center, ra
 // This is for a traveler who's alone, and has a polite stop on it.
 pub fn trail_of(leg: Leg, village: Village, sheet: Sheet) -> Trail {
   (from, to) = (stance(sheet, leg.from), stance(sheet, leg.end()))
-  best_trail(from, to, village, sheet, trail => not stops_on_a_stroke(trail, village, sheet))
+  ink = placing.ink_of(village.landmarks, sheet)
+  best_trail(from, to, village, sheet, trail => not stops_on_a_stroke(trail, ink))
 }
 
 // This is for one of two, who walks to its very end. That may be close to the sheet's edge.
@@ -79,18 +79,9 @@ fn enters_a_grove(trail: Trail, village: Village, sheet: Sheet) -> Bool {
   )
 }
 
-// Whether more than a third of any stroke would be behind the traveler.
-fn stops_on_a_stroke(trail: Trail, village: Village, sheet: Sheet) -> Bool {
+fn stops_on_a_stroke(trail: Trail, ink: Ink) -> Bool {
   feet = trail[polite_stop(trail)]
-  for landmark in village.landmarks {
-    for mark in marks(landmark.thing) {
-      points = strokes.points_of(mark)
-      hidden = points.count(at => traveler.may_cover(sheet.place(landmark.at) + at - feet))
-      if hidden * 3 > points.size { return true }
-    }
-  }
-
-  false
+  placing.hides_a_stroke(ink, at => traveler.may_cover(at - feet))
 }
 
 // Each curve comes in from one side, so that the traveler ends up beside what they've found.
