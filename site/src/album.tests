@@ -1,13 +1,15 @@
 import test_tabs { css, open_tab, wait }
-import ./playing { direct, headline, mime, row, send, spell }
+import ./playing {
+  headline, press_cards, press_keys, row, start_walk, walk_cards, walk_keys, walk_rows_at_once,
+}
 
 with test_tabs
 
 test "a finished painting is still there later, and a new visit starts at the next village" {
   set_time_limit(120s)
   tab = open_tab("/")
-  direct(tab, [0])
-  direct(tab, [1])
+  walk_cards(tab, [0])
+  walk_cards(tab, [1])
   tab.click("On to the next village")
   expect tab.is_visible("Village 2") and row(tab) == [] and tab.count(css(".old-walk")) == 0
 
@@ -21,15 +23,15 @@ test "a finished painting is still there later, and a new visit starts at the ne
 test "a village can be painted again, and keeps its old painting until the new one is done" {
   set_time_limit(120s)
   tab = open_tab("/")
-  direct(tab, [0, 1])
+  walk_cards(tab, [0, 1])
   tab.click("Paint it again")
   expect row(tab) == [] and tab.count(css(".road")) == 0
-  direct(tab, [2])
+  walk_cards(tab, [2])
   tab.reload()
   expect tab.count(css(".road")) == 2
 
   tab.click("Paint it again")
-  direct(tab, [1, 0])
+  walk_cards(tab, [1, 0])
   expect tab.stored(:local, "album") == `{"entries":[{"village":1,"walks":[[1,0]]}]}`
 }
 
@@ -37,13 +39,8 @@ test "paintings that are finished in several tabs at once are all kept" {
   set_time_limit(120s)
   games: List<(Int, List<Card>)> = [(1, [0, 1]), (3, [3, 0, 1]), (1, [1, 0])]
   tabs = games.map(((village, _)) => open_tab("/?village={village}"))
-  for i, tab in tabs {
-    tab.set_frame_rate(4)
-    mime(tab, games[i].1)
-  }
-
-  for tab in tabs { tab.click("Send them off") }
-  wait(40s)
+  for i, tab in tabs { press_cards(tab, games[i].1) }
+  walk_rows_at_once(tabs)
   expect open_tab("/?village=1").count(css(".road")) == 2
   expect open_tab("/?village=3").count(css(".road")) == 3
   tabs[0].click("Album")
@@ -53,13 +50,8 @@ test "paintings that are finished in several tabs at once are all kept" {
 test "a village's two paintings are both kept when two tabs finish them at once" {
   set_time_limit(120s)
   tabs = [open_tab("/?village=3"), open_tab("/?village=3&travelers=2")]
-  for i, keys in ["laa", "aal"] {
-    tabs[i].set_frame_rate(4)
-    spell(tabs[i], keys)
-  }
-
-  for tab in tabs { tab.click("Send them off") }
-  wait(40s)
+  for i, keys in ["laa", "aal"] { press_keys(tabs[i], keys) }
+  walk_rows_at_once(tabs)
   for tab in tabs { tab.reload() }
   expect tabs.map(tab => tab.count(css(".road"))) == [3, 6]
 }
@@ -77,7 +69,7 @@ test "an old painting from far along the road still opens, and a new one leaves 
   old_entry = `{"village":500,"walks":[[4,0,2,5,1],[4,5,2,3,1]]}`
   tab = open_tab("/")
   tab.store(:local, "album", `{"entries":[` + old_entry + "]}")
-  direct(tab, [0, 1])
+  walk_cards(tab, [0, 1])
   expect tab.stored(:local, "album")
     == `{"entries":[` + old_entry + `,{"village":1,"walks":[[0,1]]}]}`
   tab.visit("/?village=500")
@@ -87,9 +79,8 @@ test "an old painting from far along the road still opens, and a new one leaves 
 
 test "leaving in the middle of a walk ends it" {
   tab = open_tab("/")
-  mime(tab, [0, 1])
-  tab.set_frame_rate(10)
-  tab.click("Send them off")
+  press_cards(tab, [0, 1])
+  start_walk(tab)
   wait(7s)
   tab.click("Next village")
   wait(20s)
@@ -118,7 +109,7 @@ test "a painting from a version with more villages doesn't cost the others" {
     "album",
     `{"entries":[{"village":3,"walks":[[3,0,1]]},{"village":1000,"walks":[[2]]}]}`,
   )
-  direct(tab, [0, 1])
+  walk_cards(tab, [0, 1])
   tab.visit("/?village=3")
   expect headline(tab) == "The bridge, just like the sketch!"
 }
@@ -146,24 +137,24 @@ test "an entry that can't be read hides no other, and is still there after a sav
   tab.click("Close")
   before = `{"entries":[` + "{unreadable_entries().join(",")},{good}"
   tab.store(:local, "album", before + "]}")
-  direct(tab, [0, 1])
+  walk_cards(tab, [0, 1])
   expect tab.stored(:local, "album") == before + `,{"village":1,"walks":[[0,1]]}]}`
 }
 
 test "a village's two paintings are saved apart, and painting one again leaves the other" {
   set_time_limit(120s)
   tab = open_tab("/?village=3")
-  send(tab, "laa")
+  walk_keys(tab, "laa")
   tab.visit("/?village=3&travelers=2")
   expect row(tab) == []
-  send(tab, "aal")
+  walk_keys(tab, "aal")
   pair = `{"entries":[{"village":3,"walks":[[0,1,2]]}]}`
   expect tab.stored(:local, "album") == `{"entries":[{"village":3,"walks":[[2,0,1]]}]}`
   expect tab.stored(:local, "album-two") == pair
 
   tab.back()
   tab.click("Paint it again")
-  send(tab, "oaa")
+  walk_keys(tab, "oaa")
   expect tab.stored(:local, "album") == `{"entries":[{"village":3,"walks":[[3,0,1]]}]}`
   expect tab.stored(:local, "album-two") == pair
 }

@@ -1,5 +1,8 @@
 import test_tabs { BoundingBox, BrowserTab, css, open_blank_tab, open_tab, wait }
-import ./playing { crossed_out, detail, direct, distance_to, headline, mime, row, send, spell }
+import ./playing {
+  crossed_out, detail, distance_to, expect_diagram_from, headline, press_cards, press_keys, row,
+  start_walk, walk_cards, walk_keys, walk_row,
+}
 
 with test_tabs
 
@@ -38,7 +41,7 @@ test "the last village leads back to the first, with the same number of traveler
   set_time_limit(120s)
   (party, keys) = each(("", "oorla"), ("&travelers=2", "aoocr"))
   tab = open_tab("/?village=999{party}")
-  send(tab, keys)
+  walk_keys(tab, keys)
   expect tab.texts(css(".primary")) == ["Back to the first village"]
   tab.click("Back to the first village")
   expect tab.address() == "/?village=1{party}"
@@ -59,7 +62,7 @@ fn open_each_device(address: Str) -> BrowserTab {
 test "a phone gets a tall sheet, with the longest row and its button on the screen" {
   tab = open_each_device("/?village=12")
   tab.resize(each(320, 390), 800)
-  mime(tab, [0, 1, 2, 3, 4])
+  press_cards(tab, [0, 1, 2, 3, 4])
   expect tab.attribute(css("#painting"), "viewBox") == "0 0 700.0 1130.0"
   expect not tab.overflows_horizontally(css("html"))
   button = tab.bounding_box("Send them off")
@@ -148,17 +151,16 @@ test "a phone held sideways shows the village and the controls together" {
   set_time_limit(120s)
   tab = open_each_device("/?village=500")
   tab.resize(844, 390)
-  mime(tab, [4, 0, 2, 5, 1])
+  press_cards(tab, [4, 0, 2, 5, 1])
   expect_to_fit(tab, 844, 390)
-  direct(tab, [])
+  walk_row(tab)
   expect tab.texts(css(".actions button")) == ["Start over", "Hint", "One fewer"]
   expect_to_fit(tab, 844, 390)
 
   // The story's last line needs a scroll, and the village stays in view to show what they saw.
   tab.click(css(".diary li:last-child button"))
   expect tab.bounding_box(css("h1")).y < 0.0
-  village = tab.bounding_box(css(".scene"))
-  expect village.y >= 0.0 and village.y + village.height <= 390.0
+  expect is_in_window(tab.bounding_box(css(".scene")), 390)
 }
 
 test "an upright phone shows the village with the controls, and with the story's last line" {
@@ -166,9 +168,9 @@ test "an upright phone shows the village with the controls, and with the story's
   (width, height) = each((390, 664), (360, 640))
   tab = open_each_device("/?village=500")
   tab.resize(width, height)
-  mime(tab, [4, 0, 2, 5, 1])
+  press_cards(tab, [4, 0, 2, 5, 1])
   expect_to_fit(tab, width, height)
-  direct(tab, [])
+  walk_row(tab)
   expect headline(tab) == "A fine stream, but not the waterwheel."
   expect tab.texts(css(".actions button")) == ["Start over", "Hint", "One fewer"]
   expect_to_fit(tab, width, height)
@@ -177,9 +179,8 @@ test "an upright phone shows the village with the controls, and with the story's
 
   tab.scroll_by(css("html"), 0, 1000)
   tab.click(css(".diary li:last-child button"))
-  (village, line) = (tab.bounding_box(css(".scene")), tab.bounding_box(css(".studied")))
-  expect village.y >= 0.0 and village.y + village.height <= line.y
-  expect line.y + line.height <= F64(height) and tab.is_visible(css(".survey"))
+  expect_village_with_line(tab, height)
+  expect side_of(tab, ".studied") == :below and tab.is_visible(css(".survey"))
 }
 
 // Sideways phones, with and without the browser's bars, and then other windows.
@@ -206,12 +207,12 @@ test "the village and the controls are in view together, in each window and at e
 
   // The waterwheel has the longest name.
   tab = open_each_device("/?village=500")
-  mime(tab, [4, 0, 2, 5, 1])
+  press_cards(tab, [4, 0, 2, 5, 1])
   expect_to_fit_every_window(tab)
-  direct(tab, [])
+  walk_row(tab)
   expect_to_fit_every_window(tab)
   for _ in 0..4 { tab.click("Hint") }
-  direct(tab, [])
+  walk_row(tab)
   expect headline(tab) == "The waterwheel, just like the sketch!"
   expect_to_fit_every_window(tab)
 }
@@ -222,16 +223,16 @@ test "both sketches, the village and the controls are in view, in each window an
   // The moon gate and the waterwheel make the longest headlines.
   tab = open_each_device("/?village=139&travelers=2")
   expect tab.count(css(".sketch")) == 2
-  spell(tab, "aolco")
+  press_keys(tab, "aolco")
   expect_to_fit_every_window(tab)
-  direct(tab, [])
+  walk_row(tab)
   expect headline(tab)
     == "Neither is right. The traveler is at the waterwheel, and the friend at the moon gate."
   expect_to_fit_every_window(tab)
   tab.click("Hint")
   expect_to_fit_every_window(tab)
   for _ in 0..4 { tab.click("Hint") }
-  direct(tab, [])
+  walk_row(tab)
   expect headline(tab) == "The moon gate and the waterwheel, just like the sketches!"
   expect_to_fit_every_window(tab)
 }
@@ -240,10 +241,10 @@ test "the line that says which gesture went fits in each window, with the longes
   set_time_limit(600s)
   (address, keys) = each(("500", "calcr"), ("139&travelers=2", "aolco"))
   tab = open_each_device("/?village={address}")
-  send(tab, keys)
+  walk_keys(tab, keys)
   tab.set_storage_full(true)
   tab.click("One fewer")
-  direct(tab, [])
+  walk_row(tab)
   expect detail(tab).contains("crosses out") and detail(tab).contains("Your work isn't saved.")
   expect_to_fit_every_window(tab)
 }
@@ -253,7 +254,7 @@ test "the whole warning fits under the longest headlines, in the tightest window
   (address, keys) = each(("500", "calcr"), ("139&travelers=2", "aolco"))
   tab = open_each_device("/?village={address}")
   tab.set_storage_full(true)
-  send(tab, keys)
+  walk_keys(tab, keys)
   expect detail(tab) == "This browser isn't saving your work, so it will be lost if you leave."
   for (width, height) in [(360, 640), (360, 721), (568, 320), (700, 501)] {
     tab.resize(width, height)
@@ -269,7 +270,7 @@ test "a small phone has room for One fewer" {
   (width, height) = each((390, 664), (360, 640))
   tab = open_each_device("/?village=30&travelers=2")
   tab.resize(width, height)
-  send(tab, "a")
+  walk_keys(tab, "a")
   expect tab.texts(css(".actions button")) == ["Start over", "Hint", "One fewer"]
   expect tab.bounding_boxes(css(".actions button")).all(it => it.height >= 44.0)
   expect_to_fit(tab, width, height)
@@ -282,10 +283,17 @@ fn is_in_window(box: BoundingBox, height: Int) -> Bool {
   box.y >= 0.0 and box.y + box.height <= F64(height)
 }
 
+// The whole village and a line of the story are both in the window, and neither is on the other.
+fn expect_village_with_line(tab: BrowserTab, height: Int, line: Str = ".studied") {
+  (village, box) = (tab.bounding_box(css(".scene")), tab.bounding_box(css(line)))
+  expect is_in_window(village, height) and is_in_window(box, height)
+  expect not box.overlaps(village)
+}
+
 test "on any upright phone, the whole village shows with each line of the story" {
   set_time_limit(400s)
   tab = open_each_device("/?village=500")
-  direct(tab, [4, 0, 2, 5, 1])
+  walk_cards(tab, [4, 0, 2, 5, 1])
 
   // A pointer that rested on the story would choose a line of its own.
   tab.hover(css("h1"))
@@ -297,17 +305,9 @@ test "on any upright phone, the whole village shows with each line of the story"
     // Going back up the story by the keyboard mustn't leave a line behind the village.
     for number in reverse 1..=5 {
       tab.press_in(css(".diary li:nth-child({number}) button"), "enter")
-      (village, line) = (tab.bounding_box(css(".scene")), tab.bounding_box(css(".studied")))
-      expect is_in_window(village, height) and is_in_window(line, height)
-      expect not line.overlaps(village)
+      expect_village_with_line(tab, height)
     }
   }
-}
-
-fn expect_diagram_from(tab: BrowserTab, thing: Str) {
-  eye = ["cx", "cy"].filter_map(name => tab.attribute(css(".reach"), name))
-  expect tab.attribute(css("[data-thing={thing}]"), "transform")
-    == "translate({eye[0]}.0 {eye[1]}.0)"
 }
 
 test "two travelers can be sent across on a small phone, and each line of their story studied" {
@@ -315,9 +315,9 @@ test "two travelers can be sent across on a small phone, and each line of their 
   (width, height) = each((390, 664), (360, 640))
   tab = open_each_device("/?village=30&travelers=2")
   tab.resize(width, height)
-  mime(tab, [5, 0, 2, 3, 4])
+  press_cards(tab, [5, 0, 2, 3, 4])
   expect_to_fit(tab, width, height)
-  direct(tab, [])
+  walk_row(tab)
   expect headline(tab) == "The pumpkin and the moon gate, just like the sketches!"
   expect_to_fit(tab, width, height)
   expect tab.bounding_boxes(css(".tile, .primary")).all(it => it.height >= 44.0)
@@ -340,17 +340,14 @@ test "two travelers can be sent across on a small phone, and each line of their 
     tab.click(css(".diary li:nth-child({number}) button"))
     expect tab.texts(css(".studied .what, .studied .why")) == [what, why]
     expect_diagram_from(tab, from)
-    (village, line) = (tab.bounding_box(css(".scene")), tab.bounding_box(css(".studied")))
-    expect is_in_window(village, height)
-      and is_in_window(line, height)
-      and not line.overlaps(village)
+    expect_village_with_line(tab, height)
   }
 }
 
 test "the whole village shows with each of ten lines, on a desktop as on a phone" {
   set_time_limit(400s)
   tab = open_each_device("/?village=139&travelers=2")
-  send(tab, "aolco")
+  walk_keys(tab, "aolco")
   for (width, height) in windows[..]
       + [(1280, 600), (1366, 650), (1920, 1080), (360, 640), (430, 932)] {
     tab.resize(width, height)
@@ -359,9 +356,7 @@ test "the whole village shows with each of ten lines, on a desktop as on a phone
     tab.hover(css(".scene"))
     for number in [10, 9, 5, 2, 1] {
       tab.press_in(css(".diary li:nth-child({number}) button"), "enter")
-      (village, line) = (tab.bounding_box(css(".scene")), tab.bounding_box(css(".studied")))
-      expect is_in_window(village, height) and is_in_window(line, height)
-      expect not line.overlaps(village)
+      expect_village_with_line(tab, height)
     }
   }
 }
@@ -372,22 +367,20 @@ test "after a walk, an upright phone says that its story is below, and a press l
   tab = open_each_device("/?village=30&travelers={each(1, 2)}")
   tab.resize(390, 664)
   expect not tab.is_visible(cue)
-  send(tab, "pa")
+  walk_keys(tab, "pa")
   (buttons, line) = (tab.bounding_box(css(".actions")), tab.bounding_box(cue))
   expect is_in_window(line, 664) and line.y >= buttons.y + buttons.height
   expect tab.bounding_box(css("h1")).y >= 0.0 and tab.bounding_box(css(".scene")).width >= 240.0
 
   tab.click(cue)
   wait(1s)
-  (village, first) =
-    (tab.bounding_box(css(".scene")), tab.bounding_box(css(".diary li:first-child")))
-  expect is_in_window(village, 664) and is_in_window(first, 664) and not first.overlaps(village)
+  expect_village_with_line(tab, 664, line: ".diary li:first-child")
 }
 
 test "the line that points to the story is in view in every upright window" {
   set_time_limit(240s)
   tab = open_each_device("/?village=139&travelers={each(1, 2)}")
-  send(tab, "aolco")
+  walk_keys(tab, "aolco")
   for (width, height) in upright_windows {
     tab.resize(width, height)
     expect is_in_window(tab.bounding_box(css(".to-story")), height)
@@ -398,7 +391,7 @@ test "on a touch screen, the line that points to the story and the buttons are i
   set_time_limit(120s)
   travelers = each(1, 2)
   tab = open_touch_screen("/?village=30&travelers={travelers}")
-  send(tab, "a")
+  walk_keys(tab, "a")
   for (width, height) in [(360, 740), (390, 844), (412, 915), (768, 1024), (390, 664)] {
     tab.resize(width, height)
     expect is_in_window(tab.bounding_box("The story of the walk is below"), height)
@@ -413,9 +406,8 @@ test "on a touch screen, the line that points to the story and the buttons are i
 
 test "turning the sheet in the middle of a walk doesn't change where it ends" {
   tab = open_tab("/")
-  mime(tab, [0])
-  tab.set_frame_rate(10)
-  tab.click("Send them off")
+  press_cards(tab, [0])
+  start_walk(tab)
   wait(3s)
   tab.resize(390, 800)
   wait(5s)

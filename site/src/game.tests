@@ -1,29 +1,29 @@
 import test_tabs { BrowserTab, css, open_tab, wait }
 import ./playing {
-  attributes, crossed_out, detail, direct, distance_to, headline, mime, row, spell,
+  attributes, crossed_out, detail, distance_to, headline, press_cards, press_keys, row, start_walk,
+  walk_cards, walk_keys, walk_row,
 }
 
 with test_tabs
 
 test "one arch leads to the cat, and a second leads on to the bridge" {
   tab = open_tab("/")
-  direct(tab, [0])
+  walk_cards(tab, [0])
   expect headline(tab) == "A fine cat, but not the bridge."
   expect distance_to(tab, 390, 738) < 90.0
 
-  mime(tab, [1])
+  press_cards(tab, [1])
   expect distance_to(tab, 130, 628) == 0.0
-  direct(tab, [])
+  walk_row(tab)
   expect headline(tab) == "The bridge, just like the sketch!"
   expect distance_to(tab, 700, 613) < 90.0
 }
 
 test "each gesture hangs in the air until it has been followed" {
   tab = open_tab("/")
-  mime(tab, [2, 3])
+  press_cards(tab, [2, 3])
   expect attributes(tab, ".air > g", "data-stroke", inside: ".stroke") == ["ripple", "line"]
-  tab.set_frame_rate(10)
-  tab.click("Send them off")
+  start_walk(tab)
   wait(5s)
   expect attributes(tab, ".air > g", "data-stroke", inside: ".stroke") == ["line"]
 }
@@ -31,14 +31,14 @@ test "each gesture hangs in the air until it has been followed" {
 test "nobody sets off without directions, and starting over clears them" {
   tab = open_tab("/")
   expect tab.is_disabled("Send them off")
-  direct(tab, [2, 3])
+  walk_cards(tab, [2, 3])
   tab.click("Start over")
   expect row(tab) == [] and distance_to(tab, 130, 628) == 0.0
 }
 
 test "the row can't be changed during a walk, and a double click doesn't hurry it" {
   tab = open_tab("/")
-  mime(tab, [2])
+  press_cards(tab, [2])
   tab.set_frame_rate(10)
   tab.double_click("Send them off")
   wait(3s)
@@ -49,20 +49,20 @@ test "the row can't be changed during a walk, and a double click doesn't hurry i
 test "after a wrong turn, each hint gives one more gesture of a way across" {
   tab = open_tab("/?village=3")
   expect not tab.is_visible("Hint")
-  direct(tab, [0])
+  walk_cards(tab, [0])
   tab.click("Hint")
   expect row(tab) == ["line"]
   tab.click("Hint")
   expect row(tab) == ["line", "arch"]
   tab.double_click("Hint")
   expect row(tab) == ["line", "arch", "arch"]
-  direct(tab, [])
+  walk_row(tab)
   expect headline(tab) == "The bridge, just like the sketch!" and not tab.is_visible("Hint")
 }
 
 test "a hint doesn't take away a good beginning" {
   tab = open_tab("/?village=12")
-  direct(tab, [4, 3, 5])
+  walk_cards(tab, [4, 3, 5])
   tab.click("Hint")
   expect row(tab) == ["line", "line", "arch"]
 }
@@ -78,42 +78,42 @@ fn hinted_row(tab: BrowserTab) -> List<Text> {
 test "a hint finishes a row that's one gesture short of the other way across" {
   set_time_limit(120s)
   tab = open_tab("/?village=16")
-  direct(tab, [5, 3, 0, 2])
+  walk_cards(tab, [5, 3, 0, 2])
   expect headline(tab) == "A fine gong, but not the parasol."
   expect hinted_row(tab) == ["curl", "peak", "line", "ring", "line"]
   expect tab.is_visible(shows_whole_way)
-  direct(tab, [])
+  walk_row(tab)
   expect headline(tab) == "The parasol, just like the sketch!"
 }
 
 test "hints go on along the way that the player began" {
   tab = open_tab("/?village=3")
-  direct(tab, [3])
+  walk_cards(tab, [3])
   expect hinted_row(tab) == ["ring", "arch"] and tab.is_visible(shows_beginning)
   expect hinted_row(tab) == ["ring", "arch", "arch"] and tab.is_visible(shows_whole_way)
 }
 
 test "a hint replaces a row that no way begins with" {
   tab = open_tab("/?village=3")
-  direct(tab, [0])
+  walk_cards(tab, [0])
   expect hinted_row(tab) == ["line"] and tab.is_visible(shows_beginning)
 }
 
 test "a hint drops only the part of the row that went wrong" {
   tab = open_tab("/?village=18")
-  direct(tab, [0, 3, 5])
+  walk_cards(tab, [0, 3, 5])
   expect hinted_row(tab) == ["arch", "ring", "line"]
 }
 
 test "on a tie, the first hint follows the village's own solution" {
   tab = open_tab("/?village=18")
-  direct(tab, [0, 5])
+  walk_cards(tab, [0, 5])
   expect hinted_row(tab) == ["arch", "line"]
 }
 
 test "on a tie, a later hint follows the last one's way, and goes further" {
   tab = open_tab("/?village=17")
-  direct(tab, [0, 5])
+  walk_cards(tab, [0, 5])
   expect hinted_row(tab) == ["ripple", "curl", "peak"]
   for stroke in ["ripple", "curl", "peak"] { tab.click("Take back the {stroke}") }
   expect row(tab) == [] and not tab.is_visible(shows_beginning)
@@ -122,30 +122,30 @@ test "on a tie, a later hint follows the last one's way, and goes further" {
 
 test "a hint leaves a whole way as it is" {
   tab = open_tab("/?village=3")
-  direct(tab, [0])
+  walk_cards(tab, [0])
   tab.click("Start over")
-  mime(tab, [3, 0, 1])
+  press_cards(tab, [3, 0, 1])
   expect hinted_row(tab) == ["ring", "arch", "arch"] and tab.is_visible(shows_whole_way)
 }
 
 test "a hint is the same hint with either of two like cards" {
   tab = open_tab("/?village=3")
-  direct(tab, [2])
+  walk_cards(tab, [2])
   expect hinted_row(tab) == ["line", "arch"]
   tab.click("Take back the arch")
   expect not tab.is_visible(shows_beginning)
-  mime(tab, [1])
+  press_cards(tab, [1])
   expect tab.is_visible(shows_beginning)
   expect hinted_row(tab) == ["line", "arch", "arch"] and tab.is_visible(shows_whole_way)
 }
 
 test "a fresh sheet forgets the hints" {
   tab = open_tab("/?village=3")
-  direct(tab, [3, 0])
+  walk_cards(tab, [3, 0])
   expect hinted_row(tab) == ["ring", "arch", "arch"]
-  direct(tab, [])
+  walk_row(tab)
   tab.click("Paint it again")
-  direct(tab, [0])
+  walk_cards(tab, [0])
   expect hinted_row(tab) == ["line"]
 }
 
@@ -157,7 +157,7 @@ test "after a wrong turn, One fewer crosses out a card that can't be used again"
   tab = open_tab("/?village=12")
   start = tab.attribute(css(".traveler"), "transform")
   expect not tab.is_visible("One fewer")
-  playing.send(tab, "a")
+  walk_keys(tab, "a")
   expect tab.attribute(css(".traveler"), "transform") != start
   one_fewer(tab)
   expect crossed_out(tab) == [5] and tab.is_disabled("The ring, crossed out")
@@ -175,7 +175,7 @@ test "after a wrong turn, One fewer crosses out a card that can't be used again"
   tab.press("o")
   expect tab.screen() == screen and tab.stored(:local, "work/12") == saved
 
-  direct(tab, [])
+  walk_row(tab)
   tab.click("Start over")
   expect row(tab) == [] and crossed_out(tab) == [5] and not tab.is_visible("One fewer")
 }
@@ -183,11 +183,11 @@ test "after a wrong turn, One fewer crosses out a card that can't be used again"
 test "a crossed-out card leaves the row, and a finished painting brings the whole hand back" {
   set_time_limit(120s)
   tab = open_tab("/?village=12")
-  playing.send(tab, "aor")
+  walk_keys(tab, "aor")
   one_fewer(tab)
   expect row(tab) == ["arch", "ripple"]
   for _ in 0..2 { tab.press("backspace") }
-  playing.send(tab, "llarr")
+  walk_keys(tab, "llarr")
   expect headline(tab) == "The stream, just like the sketch!"
   if each(false, true) {
     tab.reload()
@@ -197,7 +197,7 @@ test "a crossed-out card leaves the row, and a finished painting brings the whol
   tab.click("Paint it again")
   expect tab.count(css(".hand button[aria-disabled=false]")) == 6 and crossed_out(tab) == []
   expect not tab.is_visible("One fewer")
-  playing.send(tab, "o")
+  walk_keys(tab, "o")
   expect row(tab) == ["ring"] and tab.is_visible("One fewer")
 }
 
@@ -206,18 +206,18 @@ test "of two like cards, the one that isn't in the row goes, and the key finds t
   set_time_limit(120s)
   (used, spare) = each((2, 3), (3, 2))
   tab = open_tab("/?village=30")
-  direct(tab, [used, 0])
+  walk_cards(tab, [used, 0])
   one_fewer(tab)
   expect crossed_out(tab) == [spare] and row(tab) == ["line", "arch"]
   expect detail(tab) == "A passing neighbor crosses out one tall line."
   for _ in 0..2 { tab.press("backspace") }
-  spell(tab, "ll")
+  press_keys(tab, "ll")
   expect row(tab) == ["line"]
 }
 
 test "if both like cards are in the row, just one leaves" {
   tab = open_tab("/?village=30")
-  playing.send(tab, "lla")
+  walk_keys(tab, "lla")
   one_fewer(tab)
   expect crossed_out(tab) == [3] and row(tab) == ["line", "arch"]
 }
@@ -225,7 +225,7 @@ test "if both like cards are in the row, just one leaves" {
 test "two travelers keep their own crossed-out cards, through a reload and a switch" {
   set_time_limit(120s)
   tab = open_tab("/?village=12&travelers=2")
-  playing.send(tab, "a")
+  walk_keys(tab, "a")
   one_fewer(tab)
   expect crossed_out(tab) == [4] and tab.is_visible("One fewer")
   tab.reload()
@@ -237,17 +237,17 @@ test "two travelers keep their own crossed-out cards, through a reload and a swi
   expect crossed_out(tab) == [] and not tab.is_visible("One fewer")
   tab.click("Two travelers")
   expect crossed_out(tab) == [3, 4] and row(tab) == ["arch"]
-  playing.send(tab, "rro")
+  walk_keys(tab, "rro")
   expect headline(tab) == "The gong and the lantern, just like the sketches!"
 }
 
 test "the first village can be cut down to its two arches" {
   set_time_limit(120s)
   tab = open_tab("/?village=1")
-  playing.send(tab, "r")
+  walk_keys(tab, "r")
   for _ in 0..2 { one_fewer(tab) }
   expect crossed_out(tab) == [2, 3] and row(tab) == [] and not tab.is_visible("One fewer")
-  playing.send(tab, "aa")
+  walk_keys(tab, "aa")
   expect headline(tab) == "The bridge, just like the sketch!"
 }
 
@@ -255,25 +255,25 @@ test "the line says which gesture went until the row changes, and what else can'
   set_time_limit(120s)
   went = "A passing neighbor crosses out the tall line."
   tab = open_tab("/?village=1")
-  playing.send(tab, "r")
+  walk_keys(tab, "r")
   tab.set_storage_full(true)
   one_fewer(tab)
   expect detail(tab) == "{went} Your work isn't saved."
   tab.set_storage_full(false)
-  direct(tab, [])
+  walk_row(tab)
   expect detail(tab) == went
   expect hinted_row(tab) == ["arch"] and detail(tab) == shows_beginning
   expect hinted_row(tab) == ["arch", "arch"] and detail(tab) == shows_whole_way
   one_fewer(tab)
   expect detail(tab) == "A passing neighbor crosses out the ripple. This is the whole way."
-  direct(tab, [])
+  walk_row(tab)
   expect detail(tab) == "They bow their thanks, and the footprints dry."
 }
 
 // Line or ring and then both arches will cross village 3, and a first hint gives the line.
 test "One fewer keeps the way that the player began, and hints go on along it" {
   tab = open_tab("/?village=3")
-  playing.send(tab, "o")
+  walk_keys(tab, "o")
   one_fewer(tab)
   expect crossed_out(tab) == [2] and row(tab) == ["ring"]
   tab.press("backspace")

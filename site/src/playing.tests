@@ -1,20 +1,46 @@
 // What the page tests share.
 import test_tabs { BoundingBox, BrowserTab, becomes_true, css, wait }
 
-// Presses these cards of the hand, counting from 0.
-pub fn mime(tab: BrowserTab, cards: [Int]) {
+// Adds these cards of the hand to the row, counting from 0.
+pub fn press_cards(tab: BrowserTab, cards: [Int]) {
   for card in cards { tab.click(css(".hand button:nth-child({card + 1})")) }
 }
 
-// Presses a key for each gesture, as in "aol" for arch, ring, line.
-pub fn spell(tab: BrowserTab, keys: Str) {
+// Presses each of these keys, as in "aol" for arch, ring, line.
+pub fn press_keys(tab: BrowserTab, keys: Str) {
   for key in keys.chars { tab.press("{key}") }
 }
 
-// Sends the row that these keys add to.
-pub fn send(tab: BrowserTab, keys: Str) {
-  spell(tab, keys)
-  direct(tab, [])
+// Sends the row that's laid out, and doesn't wait. Every frame has to run, so there are few.
+pub fn start_walk(tab: BrowserTab, frame_rate: Int = 10) {
+  tab.set_frame_rate(frame_rate)
+  tab.click("Send them off")
+}
+
+// Sends the row that's laid out, and waits until they stop and the buttons are ready.
+pub fn walk_row(tab: BrowserTab) {
+  start_walk(tab)
+  wait(1500ms)
+  tab.click("Hurry them along")
+  expect becomes_true(30s, () => not tab.is_visible("Hurry them along"))
+  expect becomes_true(1s, () => tab.is_enabled(css(".primary")))
+}
+
+// These two add to the row, and then walk it.
+pub fn walk_cards(tab: BrowserTab, cards: [Int]) {
+  press_cards(tab, cards)
+  walk_row(tab)
+}
+
+pub fn walk_keys(tab: BrowserTab, keys: Str) {
+  press_keys(tab, keys)
+  walk_row(tab)
+}
+
+// Sends every tab's row in the same instant, and waits until they have all stopped.
+pub fn walk_rows_at_once(tabs: [BrowserTab]) {
+  for tab in tabs { start_walk(tab, frame_rate: 4) }
+  wait(40s)
 }
 
 // An attribute of each of several siblings, or of something inside each.
@@ -35,20 +61,16 @@ pub fn crossed_out(tab: BrowserTab) -> List<Int> {
   List.filled_by(labels.size, card => card).filter(card => labels[card].ends_with("crossed out"))
 }
 
-// Mimes the cards, sends the traveler off, and waits until they stop and the buttons are ready.
-pub fn direct(tab: BrowserTab, cards: [Int]) {
-  tab.set_frame_rate(10)
-  mime(tab, cards)
-  tab.click("Send them off")
-  wait(1500ms)
-  tab.click("Hurry them along")
-  expect becomes_true(30s, () => not tab.is_visible("Hurry them along"))
-  expect becomes_true(1s, () => tab.is_enabled(css(".primary")))
-}
-
 pub fn headline(tab: BrowserTab) -> Text { tab.texts(css(".headline")).join("") }
 
 pub fn detail(tab: BrowserTab) -> Text { tab.texts(css(".detail")).join("") }
+
+// Checks that the diagram on show is drawn from the middle of this thing.
+pub fn expect_diagram_from(tab: BrowserTab, thing: Str) {
+  eye = ["cx", "cy"].filter_map(name => tab.attribute(css(".reach"), name))
+  expect tab.attribute(css("[data-thing={thing}]"), "transform")
+    == "translate({eye[0]}.0 {eye[1]}.0)"
+}
 
 // The thing that each traveler is drawn nearest to.
 pub fn places(tab: BrowserTab) -> List<Text> {

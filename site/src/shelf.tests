@@ -1,7 +1,10 @@
 import json
 import random
 import test_tabs { BrowserTab, css, open_tab, wait }
-import ./playing { crossed_out, detail, direct, headline, mime, row, send, spell }
+import ./playing {
+  crossed_out, detail, headline, press_cards, press_keys, row, start_walk, walk_cards, walk_keys,
+  walk_row, walk_rows_at_once,
+}
 import ./rules/plan { Plan }
 import ./rules/puzzle { Card, Party }
 import ./rules/seeding { PuzzleId }
@@ -14,7 +17,7 @@ const way_across_30 = [4, 2, 5, 0, 1]
 
 test "a row, its tries and its hints are all there after leaving and reloading" {
   tab = open_tab("/?village=30")
-  direct(tab, [0])
+  walk_cards(tab, [0])
   expect headline(tab) == "A fine cat, but not the mushroom."
   tab.click("Hint")
   expect row(tab) == ["ring"]
@@ -32,9 +35,8 @@ test "a walk that's cut short is no try and no painting, and its row can be sent
   set_time_limit(120s)
   tab = open_tab("/?village=30")
   start = tab.attribute(css(".traveler"), "transform")
-  mime(tab, way_across_30)
-  tab.set_frame_rate(10)
-  tab.click("Send them off")
+  press_cards(tab, way_across_30)
+  start_walk(tab)
   wait(5s)
   expect tab.attribute(css(".traveler"), "transform") != start
   tab.reload()
@@ -42,13 +44,13 @@ test "a walk that's cut short is no try and no painting, and its row can be sent
   expect tab.attribute(css(".traveler"), "transform") == start
   expect not tab.is_visible("Hint") and tab.stored(:local, "album") is none
 
-  direct(tab, [])
+  walk_row(tab)
   expect headline(tab) == "The mushroom, just like the sketch!"
   expect tab.stored(:local, "album") == `{"entries":[{"village":30,"walks":[[4,2,5,0,1]]}]}`
 
   // An unfinished repainting is dropped.
   tab.click("Paint it again")
-  mime(tab, [5])
+  press_cards(tab, [5])
   expect row(tab) == ["peak"]
   tab.reload()
   expect headline(tab) == "The mushroom, just like the sketch!" and tab.count(css(".road")) == 5
@@ -58,10 +60,10 @@ test "a walk that's cut short is no try and no painting, and its row can be sent
 test "work with a card used twice gives just its own village a fresh sheet" {
   set_time_limit(120s)
   tab = open_tab("/?village=30")
-  direct(tab, way_across_30)
+  walk_cards(tab, way_across_30)
   for (village, card) in [(7, 3), (8, 5)] {
     tab.visit("/?village={village}")
-    mime(tab, [card])
+    press_cards(tab, [card])
   }
 
   kept = tab.stored(:local, "work/7") else ""
@@ -103,7 +105,7 @@ test "work that can't be read or isn't allowed gives a fresh sheet, which is kep
     expect row(tab) == [] and tab.count(css(".old-walk")) == 0 and not tab.is_visible("Hint")
   }
 
-  mime(tab, [3])
+  press_cards(tab, [3])
   tab.reload()
   expect row(tab) == ["line"] and tab.stored_keys(:local) == ["work/1"]
 }
@@ -111,7 +113,7 @@ test "work that can't be read or isn't allowed gives a fresh sheet, which is kep
 test "a village whose entry in the album doesn't arrive has no painting, so its work is kept" {
   tab = open_tab("/?village=1")
   tab.store(:local, "album", `{"entries":[{"village":1,"walks":[[2]]}]}`)
-  mime(tab, [3])
+  press_cards(tab, [3])
   tab.reload()
   expect row(tab) == ["line"]
 }
@@ -120,14 +122,14 @@ test "a full browser says so, and a painting that it can't save leaves its row t
   warning = "This browser isn't saving your work, so it will be lost if you leave."
   tab = open_tab("/?village=1")
   tab.set_storage_full(true)
-  mime(tab, [0])
+  press_cards(tab, [0])
   expect row(tab) == ["arch"] and tab.is_visible(warning)
   tab.set_storage_full(false)
-  mime(tab, [1])
+  press_cards(tab, [1])
   expect not tab.is_visible(warning)
 
   tab.set_storage_full(true)
-  direct(tab, [])
+  walk_row(tab)
   expect headline(tab) == "The bridge, just like the sketch!"
   tab.reload()
   expect row(tab) == ["arch", "arch"] and headline(tab) == "The traveler wants the bridge."
@@ -140,7 +142,7 @@ fn warns(tab: BrowserTab) -> Bool {
 test "each hint that the browser refuses says so, until a save succeeds" {
   set_time_limit(120s)
   tab = open_tab("/?village=12")
-  send(tab, "a")
+  walk_keys(tab, "a")
   tab.set_storage_full(true)
   tab.reload()
   expect not warns(tab)
@@ -161,15 +163,15 @@ test "a wrong turn that the browser refuses says so, and so does the next walk" 
   set_time_limit(120s)
   travelers = each(1, 2)
   tab = open_tab("/?village=12&travelers={travelers}")
-  spell(tab, "a")
+  press_keys(tab, "a")
   tab.set_storage_full(true)
-  direct(tab, [])
+  walk_row(tab)
   if travelers == 1 {
     expect headline(tab) == "A fine mushroom, but not the stream."
   }
 
   expect tab.is_visible("Start over") and warns(tab)
-  spell(tab, "og")
+  press_keys(tab, "og")
   wait(2s)
   expect tab.is_visible("Hurry them along") and warns(tab)
 }
@@ -177,24 +179,24 @@ test "a wrong turn that the browser refuses says so, and so does the next walk" 
 test "a painting that the browser refuses says so wherever it shows, until it's saved" {
   set_time_limit(120s)
   tab = open_tab("/?village=1")
-  spell(tab, "aa")
+  press_keys(tab, "aa")
   tab.set_storage_full(true)
-  direct(tab, [])
+  walk_row(tab)
   expect headline(tab) == "The bridge, just like the sketch!" and warns(tab)
   tab.click("Dismiss")
   tab.set_storage_full(false)
   tab.click("Next village")
-  spell(tab, "a")
+  press_keys(tab, "a")
   expect not warns(tab)
   tab.click("Previous village")
   expect headline(tab) == "The bridge, just like the sketch!" and warns(tab)
   tab.click("Paint it again")
   expect warns(tab)
   if each(true, false) {
-    send(tab, "aa")
+    walk_keys(tab, "aa")
   } else {
     for _ in 0..2 { tab.click("Next village") }
-    send(tab, "laa")
+    walk_keys(tab, "laa")
     for _ in 0..2 { tab.click("Previous village") }
   }
 
@@ -207,13 +209,8 @@ test "walks that end at once in three tabs each keep their own village's work or
   set_time_limit(120s)
   games: List<(Int, List<Card>)> = [(1, [0, 1]), (2, [0]), (3, [0])]
   tabs = games.map(((village, _)) => open_tab("/?village={village}"))
-  for i, tab in tabs {
-    tab.set_frame_rate(4)
-    mime(tab, games[i].1)
-  }
-
-  for tab in tabs { tab.click("Send them off") }
-  wait(40s)
+  for i, tab in tabs { press_cards(tab, games[i].1) }
+  walk_rows_at_once(tabs)
   for tab in tabs { tab.reload() }
   expect tabs.map(tab => tab.count(css(".road"))) == [2, 0, 0]
   expect tabs.map(tab => (row(tab).size, tab.is_visible("Hint")))
@@ -222,10 +219,10 @@ test "walks that end at once in three tabs each keep their own village's work or
 
 test "each of a village's two puzzles has its own work, which damage to the other's can't reach" {
   tab = open_tab("/?village=30")
-  spell(tab, "o")
+  press_keys(tab, "o")
   tab.visit("/?village=30&travelers=2")
   expect row(tab) == []
-  spell(tab, "pa")
+  press_keys(tab, "pa")
   tab.reload()
   expect row(tab) == ["peak", "arch"]
     and tab.stored_keys(:local).sorted() == ["work-two/30", "work/30"]
@@ -296,7 +293,7 @@ fn play(move: Move, tab: BrowserTab, edit desk: Desk, edit drawer: Drawer) {
       desk = fresh(desk.id)
     }
     :add(card) if not (desk.plan.cards + desk.plan.crossed_out).has(card) => {
-      mime(tab, [card])
+      press_cards(tab, [card])
       if desk.plan.arrange(desk.plan.cards + [card]) { drawer.put(desk) }
     }
     :take_back if not desk.plan.cards.is_empty() => {
@@ -315,14 +312,13 @@ fn play(move: Move, tab: BrowserTab, edit desk: Desk, edit drawer: Drawer) {
       drawer.put(desk)
     }
     :send if tab.is_enabled(css(".primary")) and tab.is_visible("Send them off") => {
-      direct(tab, [])
+      walk_row(tab)
       desk.walks.push(desk.plan.cards)
       desk.is_done = desk.plan.arrives()
       drawer.put(desk)
     }
     :send_and_leave if tab.is_enabled(css(".primary")) and tab.is_visible("Send them off") => {
-      tab.set_frame_rate(4)
-      tab.click("Send them off")
+      start_walk(tab, frame_rate: 4)
       wait(2s)
       drawer.put(desk)
       leave(tab, edit desk, drawer)

@@ -1,11 +1,11 @@
 import test_tabs { css, open_tab, wait }
-import ../playing { attributes, direct, mime, send }
+import ../playing { attributes, press_cards, start_walk, walk_cards, walk_keys }
 
 with test_tabs
 
 test "the diary explains each turn, and stays while the row is changed" {
   tab = open_tab("/")
-  direct(tab, [3, 0])
+  walk_cards(tab, [3, 0])
   tab.click("Take back the arch")
   expect tab.texts(css(".what"))
     == ["They stand up straighter beside the pine.", "They regard a stretching cat, politely."]
@@ -17,9 +17,8 @@ test "the diary explains each turn, and stays while the row is changed" {
 
 test "the diary doesn't give away a turn before it's taken" {
   tab = open_tab("/")
-  mime(tab, [0, 2])
-  tab.set_frame_rate(10)
-  tab.click("Send them off")
+  press_cards(tab, [0, 2])
+  start_walk(tab)
   wait(2s)
   expect tab.texts(css(".why")) == []
   wait(3s)
@@ -29,7 +28,7 @@ test "the diary doesn't give away a turn before it's taken" {
 test "the story has a line for each of two travelers for each gesture" {
   set_time_limit(120s)
   tab = open_tab("/?village=103&travelers=2")
-  send(tab, "orll")
+  walk_keys(tab, "orll")
   expect tab.texts(css(".what")) == [
     "Traveler: They warm their hands at the lantern.",
     "Friend: They grow dizzy at the waterwheel.",
@@ -46,7 +45,7 @@ test "the story has a line for each of two travelers for each gesture" {
 
 test "when both make the same choice, just the line that's pressed is studied" {
   tab = open_tab("/?village=30&travelers=2")
-  send(tab, "aa")
+  walk_keys(tab, "aa")
   tab.click(css(".diary li:nth-child(4) button"))
   expect tab.count(css(".studied")) == 1 and tab.count(css(".survey")) == 1
   expect tab.attribute(css(".studied .likeness"), "data-role") == "friend"

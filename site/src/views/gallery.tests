@@ -1,6 +1,6 @@
 import json
 import test_tabs { BrowserTab, css, open_tab }
-import ../playing { direct, headline, send }
+import ../playing { headline, walk_cards, walk_keys }
 import ../rules/seeding { puzzle_for }
 
 with test_tabs
@@ -10,7 +10,7 @@ test "the album starts empty, and gains a painting when a traveler arrives" {
   tab.click("Album")
   expect tab.has_text(css("dialog"), "nothing here yet")
   tab.click("Close")
-  direct(tab, [0, 1])
+  walk_cards(tab, [0, 1])
   tab.click("Paint it again")
   tab.click("Album")
   tab.click("1. To the bridge")
@@ -60,7 +60,7 @@ test "the album opens on the page that has this puzzle's painting, or else on it
 
 test "a finished painting can be saved, with all that it refers to" {
   tab = open_tab("/")
-  direct(tab, [0, 1])
+  walk_cards(tab, [0, 1])
   tab.click("Save the painting")
   file = tab.downloads()[0]
   expect file.name == "village-1.svg"
@@ -77,9 +77,9 @@ test "an old album gains paintings for two, each after its village's painting fo
     + "]}]}"
   tab = open_tab("/?village=30&travelers=2")
   tab.store(:local, "album", old_album)
-  send(tab, "pallo")
+  walk_keys(tab, "pallo")
   tab.visit("/?village=3&travelers=2")
-  send(tab, "aal")
+  walk_keys(tab, "aal")
   expect tab.stored(:local, "album") == old_album
   tab.click("Album")
   expect tab.texts(css(".picture > span")) == [

@@ -1,6 +1,6 @@
 import test_tabs { BrowserTab, css, open_tab, wait }
 import ../art/strokes
-import ../playing { attributes, direct, mime, send }
+import ../playing { attributes, press_cards, start_walk, walk_cards, walk_keys }
 import ../rules/seeding { puzzle_for }
 
 with test_tabs
@@ -12,7 +12,7 @@ fn is_cat_ginger(tab: BrowserTab) -> Bool {
 test "a wrong turn leaves faint footprints, and colors what was visited" {
   tab = open_tab("/")
   expect not is_cat_ginger(tab)
-  direct(tab, [0])
+  walk_cards(tab, [0])
   tab.click("Start over")
   expect is_cat_ginger(tab) and tab.count(css(".old-walk")) == 1
   expect tab.count(css(".road")) == 0 and tab.count(css(".inscription")) == 0
@@ -22,22 +22,21 @@ test "only the last four walks leave footprints, though every try is kept" {
   set_time_limit(120s)
   tab = open_tab("/?village=1")
   for keys in ["a", "r", "l", "al", "la"] {
-    send(tab, keys)
+    walk_keys(tab, keys)
     tab.click("Start over")
   }
 
   expect tab.count(css(".old-walk")) == 4
   expect (tab.stored(:local, "work/1") else "").contains(`"tries":[[0],[2],[3],[0,3],[3,0]]`)
-  send(tab, "aa")
+  walk_keys(tab, "aa")
   expect tab.stored(:local, "album")
     == `{"entries":[{"village":1,"walks":[[0],[2],[3],[0,3],[3,0],[0,1]]}]}`
 }
 
 test "footprints and color appear during the walk" {
   tab = open_tab("/")
-  mime(tab, [0, 1])
-  tab.set_frame_rate(10)
-  tab.click("Send them off")
+  press_cards(tab, [0, 1])
+  start_walk(tab)
   wait(3s)
   expect not is_cat_ginger(tab)
   wait(4s)
@@ -50,7 +49,7 @@ test "footprints and color appear during the walk" {
 
 test "arriving finishes the painting, and names the way that was taken" {
   tab = open_tab("/?village=12")
-  direct(tab, [3, 4, 0, 1, 2])
+  walk_cards(tab, [3, 4, 0, 1, 2])
   expect tab.texts(css(".inscription text"))
     == ["To the stream", "by way of the heron, pine, parasol and snake", "12"]
   painted = [109, 145, 181, 217, 253].filter_map(
@@ -92,7 +91,7 @@ test "every thing has just the strokes that mime it, in ink, over the rest of it
 test "an arrival for two makes one painting, with both trails and both goals" {
   set_time_limit(120s)
   tab = open_tab("/?village=12&travelers=2")
-  send(tab, "arro")
+  walk_keys(tab, "arro")
   expect tab.texts(css(".inscription text"))[0] == "To the gong and the lantern"
   for role in ["traveler", "friend"] {
     expect tab.count(css("#painting .road[data-role={role}]")) == 4
@@ -113,7 +112,7 @@ test "the inscription for two names each one's way, and a shrug leaves no road" 
     (103, "orll", ["by way of the lantern, snake and heron", "by way of the waterwheel"], 6),
   )
   tab = open_tab("/?village={number}&travelers=2")
-  send(tab, keys)
+  walk_keys(tab, keys)
   expect tab.texts(css(".inscription text"))[1..3]
     == ["the traveler {ways[0]}", "the friend {ways[1]}"]
   expect tab.count(css(".road")) == roads
@@ -121,7 +120,7 @@ test "the inscription for two names each one's way, and a shrug leaves no road" 
 
 test "each of two leaves their own kind of footprints, wet and dry" {
   tab = open_tab("/?village=3&travelers=2")
-  send(tab, "a")
+  walk_keys(tab, "a")
 
   // A sandal's print is a curve, and a clog's is straight bars.
   for prints in [".old-walk:nth-child(1)", ".wet-prints[data-role=traveler] path"] {

@@ -1,5 +1,5 @@
 import test_tabs { css, open_tab, wait }
-import ../playing { headline, row, send, spell }
+import ../playing { headline, press_keys, row, walk_keys }
 
 with test_tabs
 
@@ -10,13 +10,13 @@ test "each of a village's puzzles keeps its own row and hints, through switching
   expect tab.address() == "/?village=379&travelers=2"
   expect tab.attribute("Two travelers", "aria-pressed") == "true"
   expect headline(tab) == "The traveler wants the gong, and the friend the lantern."
-  send(tab, "al")
+  walk_keys(tab, "al")
   tab.click("Hint")
   expect row(tab) == ["arch", "line", "curl"]
 
   tab.click("One traveler")
   expect tab.address() == "/?village=379" and row(tab) == [] and not tab.is_visible("Hint")
-  spell(tab, "r")
+  press_keys(tab, "r")
   tab.reload()
   tab.click("Two travelers")
   tab.click("Hint")
@@ -33,7 +33,7 @@ test "switching cuts a walk short, and pressing the number that's chosen doesn't
   tab = open_tab("/?village=3")
   tab.set_frame_rate(4)
   tab.click(here)
-  spell(tab, keys + "g")
+  press_keys(tab, keys + "g")
   wait(6s)
   tab.click(here)
   expect tab.is_visible("Hurry them along")

@@ -1,5 +1,5 @@
 import test_tabs { css, open_tab }
-import ../playing { attributes, places, send }
+import ../playing { attributes, places, walk_keys }
 
 with test_tabs
 
@@ -13,12 +13,12 @@ test "each of two has a sketch, and a row that brings only one paints nothing" {
   expect tab.has_text(css(".detail"), "The friend begins at the mushroom.")
   expect places(tab)[1] == "mushroom" and tab.is_visible("0 of 3")
 
-  send(tab, "a")
+  walk_keys(tab, "a")
   expect playing.headline(tab)
     == "Only the friend is right, at the parasol. The traveler is at the boat."
   expect tab.count(css(".inscription")) == 0 and tab.stored_keys(:local) == ["work-two/3"]
 
-  send(tab, "al")
+  walk_keys(tab, "al")
   expect playing.headline(tab) == "The banner and the parasol, just like the sketches!"
   expect tab.texts(css(".inscription text"))[1..3] == [
     "the traveler by way of the boat and parasol",
@@ -43,7 +43,7 @@ test "after a wrong turn, the headline says where each ended and whether either 
   set_time_limit(120s)
   (village, keys, expected) = each(wrong_turns)
   tab = open_tab("/?village={village}&travelers=2")
-  send(tab, keys)
+  walk_keys(tab, keys)
   expect playing.headline(tab) == expected
   tab.click("Album")
   expect tab.has_text(css("dialog"), "nothing here yet")

@@ -1,5 +1,7 @@
 import test_tabs { BrowserTab, css, open_tab, wait }
-import ../playing { attributes, direct, distance_to, headline, mime, send }
+import ../playing {
+  attributes, distance_to, headline, press_cards, start_walk, walk_cards, walk_keys,
+}
 
 with test_tabs
 
@@ -9,7 +11,7 @@ fn circle(tab: BrowserTab) -> List<Text> {
 
 test "a lost traveler's last choice is drawn, and the diary shows any other" {
   tab = open_tab("/")
-  direct(tab, [3, 0])
+  walk_cards(tab, [3, 0])
   expect circle(tab) == ["540", "255", "460"]
   expect tab.texts(css(".labels text")) == ["hidden", "31 paces"]
   expect tab.attribute(css(".labels .hidden"), "x") == "700"
@@ -24,7 +26,7 @@ test "a lost traveler's last choice is drawn, and the diary shows any other" {
 
 test "pointing at a line of the story shows its diagram, until the pointer leaves" {
   tab = open_tab("/?village=1")
-  send(tab, "la")
+  walk_keys(tab, "la")
   expect tab.texts(css(".labels text")) == ["hidden", "31 paces"]
   tab.hover(css(".diary li:first-child button"))
   expect tab.texts(css(".labels text")) == ["35 paces"]
@@ -40,13 +42,13 @@ test "after a wrong turn for two, the diagram is the traveler's, unless only the
   ]
   (village, keys, line, labels) = each(cases)
   tab = open_tab("/?village={village}&travelers=2")
-  send(tab, keys)
+  walk_keys(tab, keys)
   expect tab.texts(css(".studied .what")) == [line] and tab.texts(css(".labels text")) == labels
 }
 
 test "a choice's diagram shades what each grove hides, and points at each match" {
   tab = open_tab("/")
-  direct(tab, [3, 0])
+  walk_cards(tab, [3, 0])
 
   // These arcs join the points where lines from the pine, at (540, 255), graze each grove.
   shadows = attributes(tab, ".shadows path", "d")
@@ -61,9 +63,8 @@ test "a choice's diagram shades what each grove hides, and points at each match"
 
 test "the stroke in the air lands on its twin" {
   tab = open_tab("/")
-  mime(tab, [2])
-  tab.set_frame_rate(10)
-  tab.click("Send them off")
+  press_cards(tab, [2])
+  start_walk(tab)
   wait(3300ms)
 
   // The kettle is at (330, 400), and its smoke is 20 to the right of that and 32 above.
@@ -76,9 +77,8 @@ test "the stroke in the air lands on its twin" {
 
 test "a pointer that's left on the diary doesn't hide the choice that's being made" {
   tab = open_tab("/")
-  mime(tab, [2, 3])
-  tab.set_frame_rate(10)
-  tab.click("Send them off")
+  press_cards(tab, [2, 3])
+  start_walk(tab)
   wait(5s)
   tab.click(css(".diary button"))
   wait(2800ms)
@@ -87,7 +87,7 @@ test "a pointer that's left on the diary doesn't hide the choice that's being ma
 
 test "a gesture that matches nothing in sight gets a shrug, and a reason" {
   tab = open_tab("/?village=8")
-  direct(tab, [4])
+  walk_cards(tab, [4])
   expect headline(tab) == "They're no nearer to the cat."
   expect distance_to(tab, 130, 434) == 0.0 and tab.count(css(".puzzled")) == 1
   expect tab.has_text(css(".why"), "There was no peak in sight. Trees hid the ")
@@ -99,7 +99,7 @@ test "a label steps aside for a traveler, and is drawn over everything" {
   (width, height) = each((390, 664), (360, 640), (1280, 800))
   tab = open_tab("/?village=30&travelers=2")
   tab.resize(width, height)
-  send(tab, "a")
+  walk_keys(tab, "a")
   expect tab.texts(css(".labels text")) == ["18 paces", "43 paces", "52 paces"]
   expect tab.count(css(".wet-prints ~ .traveler ~ .air ~ .labels:last-child")) == 1
   label = tab.bounding_box(css(".labels .picked"))
@@ -110,9 +110,8 @@ test "a label steps aside for a traveler, and is drawn over everything" {
 test "one who walks alone has labels on the way, and two have none" {
   travelers = each(1, 2)
   tab = open_tab("/?village=30&travelers={travelers}")
-  tab.set_frame_rate(10)
-  mime(tab, [0])
-  tab.click("Send them off")
+  press_cards(tab, [0])
+  start_walk(tab)
   wait(2s)
   expect tab.count(css(".reach")) == travelers
   expect tab.count(css(".labels:last-child text")) == if travelers == 1 { 3 } else { 0 }

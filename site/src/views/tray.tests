@@ -1,29 +1,29 @@
 import test_tabs { BrowserTab, css, open_tab, wait }
-import ../playing { attributes, crossed_out, headline, mime, row, send }
+import ../playing { attributes, crossed_out, headline, press_cards, row, start_walk, walk_keys }
 
 with test_tabs
 
 test "gestures go into the row in order, and come back out" {
   tab = open_tab("/")
   expect tab.is_visible("0 of 2")
-  mime(tab, [3, 2])
+  press_cards(tab, [3, 2])
   expect row(tab) == ["line", "ripple"] and tab.is_visible("2 of 2")
   tab.click("Take back the tall line")
-  mime(tab, [1])
+  press_cards(tab, [1])
   expect row(tab) == ["ripple", "arch"]
 }
 
 test "a spent card can't be used again, and a full row takes no more" {
   tab = open_tab("/")
-  mime(tab, [2])
+  press_cards(tab, [2])
   expect tab.is_disabled("Mime the ripple")
-  mime(tab, [0, 3])
+  press_cards(tab, [0, 3])
   expect row(tab) == ["ripple", "arch"]
 }
 
 test "the row can be put in another order" {
   tab = open_tab("/")
-  mime(tab, [2, 3])
+  press_cards(tab, [2, 3])
   tab.press_in("Move ripple", "space")
   tab.press("right")
   tab.press("space")
@@ -32,7 +32,7 @@ test "the row can be put in another order" {
 
 test "dragging a gesture moves it, and doesn't take it back" {
   tab = open_tab("/")
-  mime(tab, [2, 3])
+  press_cards(tab, [2, 3])
   tab.drag("Take back the ripple", "Take back the tall line")
   expect row(tab) == ["line", "ripple"]
 }
@@ -62,7 +62,7 @@ test "a key that's held to hurry does nothing once the walk has ended" {
   (ending, key) = (endings[each(0, 1)], each("g", "enter", "space"))
   tab = open_tab("/")
   tab.set_frame_rate(10)
-  mime(tab, ending.cards)
+  press_cards(tab, ending.cards)
   tab.press_in("Send them off", "enter")
   tab.key_down(key)
   hurry_past_the_end(tab, 10, () => tab.key_repeat(key))
@@ -77,9 +77,8 @@ test "a late press that was meant to hurry does nothing, whichever button it lan
   set_time_limit(120s)
   ending = endings[each(0, 1)]
   tab = open_tab("/")
-  tab.set_frame_rate(10)
-  mime(tab, ending.cards)
-  tab.click("Send them off")
+  press_cards(tab, ending.cards)
+  start_walk(tab)
 
   // The smaller buttons appear at the right end of the main one.
   tab.point_at(css(".actions"), each(100.0, 215.0, 285.0, 340.0), 20)
@@ -99,7 +98,7 @@ test "a late press that was meant to hurry does nothing, whichever button it lan
 test "a press too many on One fewer lands on nothing, and then the buttons close up" {
   set_time_limit(120s)
   tab = open_tab("/?village=12")
-  send(tab, "a")
+  walk_keys(tab, "a")
   (hint, last) = (tab.bounding_box("Hint"), tab.bounding_box("One fewer"))
   tab.point_at("One fewer", each(5.0, last.width - 5.0), 20)
   for _ in 0..3 {
@@ -118,7 +117,7 @@ test "a press too many on One fewer lands on nothing, and then the buttons close
 test "a gesture that's lifted when its card is crossed out doesn't come back" {
   set_time_limit(120s)
   tab = open_tab("/?village=12")
-  send(tab, "aor")
+  walk_keys(tab, "aor")
   tab.press_in("Move ring", "space")
   tab.press("right")
   tab.click("One fewer")
@@ -129,7 +128,7 @@ test "a gesture that's lifted when its card is crossed out doesn't come back" {
 test "a gesture that's still lifted goes back to its place when the traveler sets off" {
   tab = open_tab("/")
   tab.set_frame_rate(10)
-  mime(tab, [2, 3])
+  press_cards(tab, [2, 3])
   tab.press_in("Move ripple", "space")
   tab.press("right")
   tab.press("g")
@@ -144,7 +143,7 @@ test "however a move was begun, the row that shows during a walk is the one that
   set_time_limit(120s)
   tab = open_tab("/")
   tab.set_frame_rate(10)
-  mime(tab, [2, 3])
+  press_cards(tab, [2, 3])
   wait(1s)
   places = tab.bounding_boxes(css(".slots .tile"))
   match each(Lift.keys, Lift.pointer, Lift.handle) {

@@ -1,5 +1,5 @@
 import test_tabs { BoundingBox, BrowserTab, css, open_tab, wait }
-import ../playing { direct, headline, places, send, spell }
+import ../playing { expect_diagram_from, headline, places, press_keys, walk_cards, walk_keys }
 
 with test_tabs
 
@@ -18,21 +18,21 @@ fn shows(tab: BrowserTab, thing: Str, stroke: Str) -> Bool {
 
 test "the traveler stops beside the cat, and not on its tail" {
   tab = open_tab("/?village=98")
-  direct(tab, [1, 4, 0])
+  walk_cards(tab, [1, 4, 0])
   expect headline(tab) == "A fine cat, but not the mountain."
   expect shows(tab, "cat", "curl")
 }
 
 test "the traveler faces the tortoise in its painting, after passing it on the right" {
   tab = open_tab("/?village=121")
-  direct(tab, [3, 1, 2, 4, 0])
+  walk_cards(tab, [3, 1, 2, 4, 0])
   expect headline(tab) == "The tortoise, just like the sketch!"
   expect tab.attribute(css(".traveler > g"), "transform") == "scale(-1 1)"
 }
 
 test "a traveler who shrugs at the lantern comes to rest beside it" {
   tab = open_tab("/?village=7")
-  direct(tab, [3, 4])
+  walk_cards(tab, [3, 4])
   expect headline(tab) == "A fine lantern, but not the bridge."
   expect shows(tab, "lantern", "peak") and shows(tab, "lantern", "ring")
   expect tab.count(css(".puzzled")) == 1
@@ -40,16 +40,14 @@ test "a traveler who shrugs at the lantern comes to rest beside it" {
     == "There was no other peak in sight. Trees hid the teahouse and the well."
 
   // They still looked from the lantern's middle.
-  eye = ["cx", "cy"].filter_map(name => tab.attribute(css(".reach"), name))
-  expect tab.attribute(css("[data-thing=lantern]"), "transform")
-    == "translate({eye[0]}.0 {eye[1]}.0)"
+  expect_diagram_from(tab, "lantern")
 }
 
 test "a traveler who shrugs at the snail leaves its curl in view, on either sheet" {
   tab = open_tab("/?village=8")
   (width, height) = each((1280, 800), (390, 664))
   tab.resize(width, height)
-  direct(tab, [5, 4])
+  walk_cards(tab, [5, 4])
   expect headline(tab) == "A fine snail, but not the cat." and tab.count(css(".puzzled")) == 1
   expect shows(tab, "snail", "curl")
 }
@@ -59,7 +57,7 @@ test "two who reach the cat rest clear of each other and of its strokes, on eith
   (width, height) = each((1280, 800), (390, 664))
   tab.resize(width, height)
   expect places(tab)[1] == "pine" and shows(tab, "pine", "line")
-  send(tab, "a")
+  walk_keys(tab, "a")
   expect places(tab) == ["cat", "cat"] and shows(tab, "cat", "arch") and shows(tab, "cat", "curl")
   both = tab.bounding_boxes(css(".traveler"))
   expect not both[0].overlaps(both[1])
@@ -68,17 +66,17 @@ test "two who reach the cat rest clear of each other and of its strokes, on eith
 test "one may shrug while the other walks, and the mark goes once they have both arrived" {
   set_time_limit(120s)
   tab = open_tab("/?village=103&travelers=2")
-  send(tab, "orl")
+  walk_keys(tab, "orl")
   expect places(tab) == ["heron", "stream"]
   expect tab.attribute(css(".puzzled"), "data-role") == "friend"
-  send(tab, "l")
+  walk_keys(tab, "l")
   expect places(tab) == ["scarecrow", "stream"] and tab.count(css(".puzzled")) == 0
 }
 
 test "both look for each gesture at once, from their own places" {
   tab = open_tab("/?village=3&travelers=2")
   tab.set_frame_rate(10)
-  spell(tab, "aal")
+  press_keys(tab, "aal")
   expect tab.count(css(".air .stroke")) == 3
   tab.press("g")
   wait(2s)
