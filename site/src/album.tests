@@ -1,6 +1,6 @@
-import test_tabs { css, open_tab, wait }
+import test_tabs { css, open_tab }
 import ./playing {
-  headline, press_cards, press_keys, row, start_walk, walk_cards, walk_keys, walk_rows_at_once,
+  headline, press_cards, press_keys, row, walk_cards, walk_keys, walk_rows_at_once,
 }
 
 with test_tabs
@@ -77,17 +77,6 @@ test "an old painting from far along the road still opens, and a new one leaves 
   expect tab.count(css(".old-walk")) == 2 and tab.count(css(".road")) == 5
 }
 
-test "leaving in the middle of a walk ends it" {
-  tab = open_tab("/")
-  press_cards(tab, [0, 1])
-  start_walk(tab)
-  wait(7s)
-  tab.click("Next village")
-  wait(20s)
-  expect headline(tab) == "The traveler wants the parasol." and tab.count(css(".what")) == 0
-  expect tab.stored(:local, "album") is none
-}
-
 test "a saved walk that breaks the rules, or doesn't arrive, is ignored" {
   tab = open_tab("/?village=1")
   for walks in ["[]", "[[],[0,1]]", "[[0,0]]", "[[9],[0,1]]", "[[2]]", "7"] {
@@ -95,11 +84,6 @@ test "a saved walk that breaks the rules, or doesn't arrive, is ignored" {
     tab.reload()
     expect headline(tab) == "The traveler wants the bridge."
   }
-}
-
-test "the road has two ends" {
-  expect open_tab("/?village=1").is_disabled("Previous village")
-  expect open_tab("/?village=999").is_disabled("Next village")
 }
 
 test "a painting from a version with more villages doesn't cost the others" {

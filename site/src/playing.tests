@@ -98,3 +98,8 @@ pub fn distance_to(tab: BrowserTab, x: F64, y: F64) -> F64 {
     .filter_map(word => word.to_float())
   (numbers[0] - x).hypot(numbers[1] - y)
 }
+
+// Whether the page says that something isn't being saved.
+pub fn warns(tab: BrowserTab) -> Bool {
+  detail(tab).contains("isn't saving your work") or detail(tab).contains("Your work isn't saved")
+}

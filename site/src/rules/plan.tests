@@ -20,13 +20,6 @@ test "only the two arches cross the first village" {
   expect plan.arrives() == (first + second == 1)
 }
 
-test "there's no puzzle without a solution that works" {
-  (village, goal, hand) = (first_puzzle.village, first_puzzle.goal, first_puzzle.hand)
-  expect Puzzle.checked(village, goal, hand, [1, 0]) is not none
-  expect Puzzle.checked(village, goal, hand, [0]) is none
-  expect Puzzle.checked(village, goal, hand, [0, 0]) is none
-}
-
 // The model of hints knows only strokes, and nothing of which card has which.
 fn model_ways(puzzle: Puzzle, row: [Stroke]) -> List<List<Stroke>> {
   var ways = List<List<Stroke>>()

@@ -1,3 +1,4 @@
+import ./first_village { first_puzzle }
 import ./things { Thing }
 
 fn on_road(thing: Thing, x: Int) -> Landmark { Landmark { thing, at: Point { x, y: 100 } } }
@@ -37,4 +38,11 @@ test "there's no puzzle for two unless the friend goes from a thing to a goal of
   expect with_friend(stream.at, kettle) is none
   expect with_friend(bridge.at, cat) is none
   expect with_friend(Point { x: 800, y: 100 }, bridge) is none
+}
+
+test "there's no puzzle without a solution that works" {
+  (village, goal, hand) = (first_puzzle.village, first_puzzle.goal, first_puzzle.hand)
+  expect Puzzle.checked(village, goal, hand, [1, 0]) is not none
+  expect Puzzle.checked(village, goal, hand, [0]) is none
+  expect Puzzle.checked(village, goal, hand, [0, 0]) is none
 }

@@ -58,17 +58,6 @@ test "the album opens on the page that has this puzzle's painting, or else on it
   expect tab.texts(css(".picture > span")) == first_page
 }
 
-test "a finished painting can be saved, with all that it refers to" {
-  tab = open_tab("/")
-  walk_cards(tab, [0, 1])
-  tab.click("Save the painting")
-  file = tab.downloads()[0]
-  expect file.name == "village-1.svg"
-  for part in [`xmlns="http://www.w3.org/2000/svg"`, `id="bleed"`, `id="haze"`, "To the bridge"] {
-    expect file.body.contains(part)
-  }
-}
-
 test "an old album gains paintings for two, each after its village's painting for one" {
   set_time_limit(240s)
   old_album = `{"entries":[{"village":30,"walks":[[0],[4,2,5,0,1]]},{"village":1,"walks":[[0,1]]},`

@@ -4,6 +4,21 @@ import ../rules/sight { Point }
 
 with test_tabs
 
+test "the first village's landmarks are drawn where the rules have them" {
+  tab = open_tab("/")
+  expect tab.count(css(".landmark")) == 6 and tab.count(css(".grove")) == 2
+  expect tab.attribute(css("[data-thing=cat]"), "transform") == "translate(390.0 690.0)"
+  expect tab.attribute(css("[data-thing=cat]"), "aria-label") == "cat: arch and curl"
+}
+
+test "the sketch is the goal's own drawing, and a grove is drawn where it blocks the view" {
+  tab = open_tab("/")
+  sketched = tab.attribute(css(".sketch > path:first-child"), "d")
+  expect sketched is not none
+    and sketched == tab.attribute(css("[data-thing=bridge] > path:first-child"), "d")
+  expect tab.count(css(".grove[transform='translate(620.0 405.0)']")) == 1
+}
+
 // Where something is on the screen, in the rules' units and measured from a place in the village.
 fn box_from(tab: BrowserTab, box: BoundingBox, place: Point) -> BoundingBox {
   paper = tab.bounding_box(css("#painting > rect"))
