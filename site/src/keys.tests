@@ -26,17 +26,3 @@ test "the help lists the keys, which do nothing while it's open" {
   tab.press("escape")
   expect row(tab) == [] and not tab.is_visible("Take back the last gesture")
 }
-
-test "holding the key to hurry doesn't wipe the row when the walk ends" {
-  set_time_limit(120s)
-  tab = open_tab("/")
-  tab.set_frame_rate(10)
-  for key in ["r", "l"] { tab.press(key) }
-  tab.key_down("g")
-  for _ in 0..50 {
-    wait(100ms)
-    tab.key_repeat("g")
-  }
-
-  expect headline(tab) == "A fine pine, but not the bridge." and row(tab) == ["ripple", "line"]
-}

@@ -20,83 +20,6 @@ test "only the two arches cross the first village" {
   expect plan.arrives() == (first + second == 1)
 }
 
-// The model of hints knows only strokes, and nothing of which card has which.
-fn model_ways(puzzle: Puzzle, row: [Stroke]) -> List<List<Stroke>> {
-  var ways = List<List<Stroke>>()
-  if puzzle.errands()
-      .all(it => puzzle.village.starting_at(it.start).destination(row) == it.goal.at) {
-    ways.push(row)
-  }
-
-  if row.size == puzzle.room { return ways }
-  for stroke in Stroke.all {
-    if row.count(it => it == stroke) < puzzle.hand.count(it => it == stroke) {
-      ways.append(model_ways(puzzle, row + [stroke]))
-    }
-  }
-
-  ways
-}
-
-// Lays out each row in turn, and compares the hint that it gets with the model's.
-fn expect_hints(puzzle: Puzzle, ways: [List<Stroke>], rows: [List<Card>]) {
-  var plan = Plan(puzzle)
-  var followed = gestures_of(puzzle.solution, puzzle.hand), shown = 0
-  for row in rows {
-    expect plan.arrange(row)
-    var kept = plan.gestures()
-    expect plan.shows_hint() == (shown > 0 and kept == followed[..shown])
-    while not ways.any(way => way.starts_with(kept)) { _ = kept.pop() }
-    if not followed.starts_with(kept) { followed = ways.filter(way => way.starts_with(kept))[0] }
-    shown = max(shown, kept.size)
-    if shown < followed.size { shown += 1 }
-
-    plan.take_hint()
-    expect plan.gestures() == followed[..shown] and plan.shows_hint()
-    expect plan.cards.starts_with(row[..kept.size])
-    expect plan.is_full() == plan.arrives()
-  }
-}
-
-// A player begins one of the ways, with either of two like cards, and then strays from it.
-type Few = Int where 0 <= it <= 5
-data Attempt { way: Few, right: Few, astray: List<Stroke>, takes_last_card: Bool }
-type Attempts = List<Attempt> where 1 <= it.size <= 4
-
-fn Attempt.row(self, puzzle: Puzzle, ways: [List<Stroke>]) -> List<Card> {
-  var cards = List<Card>()
-  for stroke in ways[@way % ways.size].first_items(@right) + @astray {
-    alike = List
-      .filled_by(puzzle.hand.size, card => card)
-      .filter(card => puzzle.hand[card] == stroke and not cards.has(card))
-    cards.push((if @takes_last_card { alike.last() } else { alike.first() }) else continue)
-  }
-
-  cards.first_items(puzzle.room)
-}
-
-test "hints agree with a plain model" (number: VillageNumber, attempts: Attempts) {
-  set_time_limit(120s)
-  puzzle = puzzle_for(number)
-  ways = model_ways(puzzle, [])
-  expect_hints(puzzle, ways, attempts.map(it => it.row(puzzle, ways)))
-}
-
-test "hints follow a player who changes from one way to the other, at any point" {
-  set_time_limit(120s)
-  puzzle = puzzle_for(each(3, 17))
-  ways = model_ways(puzzle, [])
-  expect ways.size == 2
-  way = each(0, 1)
-  for first in 0..=3 {
-    for second in 0..=3 {
-      begun = Attempt { way, right: first, astray: [], takes_last_card: true }
-      changed = Attempt { way: 1 - way, right: second, astray: [], takes_last_card: false }
-      expect_hints(puzzle, ways, [begun.row(puzzle, ways), changed.row(puzzle, ways), []])
-    }
-  }
-}
-
 fn crossed_strokes(plan: Plan) -> List<Stroke> { gestures_of(plan.crossed_out, plan.puzzle.hand) }
 
 // Village 30's hand is arch, arch, line, line, ring, peak, and its way is ring, line, peak, arch,
@@ -136,8 +59,26 @@ test "if the row favors neither way, the last hint's stays open" {
   expect crossed_strokes(plan) == [:line] and plan.cards == [0]
 }
 
-// The model of crossing out is the README's. It has the strokes that are left, and the open ways.
+// The model of hints and crossing out follows README.md. It knows only strokes, and nothing of
+// which card has which. It has the strokes that are left, and the open ways.
 data Model { hand: List<Stroke>, ways: List<List<Stroke>>, followed: List<Stroke>, shown: Int = 0 }
+
+fn model_ways(puzzle: Puzzle, row: [Stroke]) -> List<List<Stroke>> {
+  var ways = List<List<Stroke>>()
+  if puzzle.errands()
+      .all(it => puzzle.village.starting_at(it.start).destination(row) == it.goal.at) {
+    ways.push(row)
+  }
+
+  if row.size == puzzle.room { return ways }
+  for stroke in Stroke.all {
+    if row.count(it => it == stroke) < puzzle.hand.count(it => it == stroke) {
+      ways.append(model_ways(puzzle, row + [stroke]))
+    }
+  }
+
+  ways
+}
 
 fn Model.new(puzzle: Puzzle) -> Model {
   Model {
@@ -183,14 +124,16 @@ fn Model.expect_crossing(edit self, edit plan: Plan) {
 }
 
 fn Model.expect_hint(edit self, edit plan: Plan) {
-  kept = @right_beginning(plan.gestures())
+  (cards, kept) = (plan.cards, @right_beginning(plan.gestures()))
   if not (@ways.has(@followed) and @followed.starts_with(kept)) {
     @followed = @ways.filter(way => way.starts_with(kept))[0]
   }
 
   @shown = min(max(@shown, kept.size) + 1, @followed.size)
   plan.take_hint()
-  expect plan.gestures() == @followed[..@shown]
+  expect plan.gestures() == @followed[..@shown] and plan.shows_hint()
+  expect plan.cards.starts_with(cards[..kept.size])
+  expect plan.is_full() == plan.arrives()
 }
 
 fn Model.expect_to_match(self, plan: Plan) {
@@ -199,6 +142,23 @@ fn Model.expect_to_match(self, plan: Plan) {
   expect not plan.cards.any(card => plan.crossed_out.has(card))
   expect plan.shows_hint()
     == (@shown > 0 and row == @followed[..@shown] and @right_beginning(row) == row)
+}
+
+// A player begins one of the ways, with either of two like cards, and then strays from it.
+type Few = Int where 0 <= it <= 5
+data Attempt { way: Few, right: Few, astray: List<Stroke>, takes_last_card: Bool }
+type Attempts = List<Attempt> where 1 <= it.size <= 4
+
+fn Attempt.row(self, puzzle: Puzzle, ways: [List<Stroke>]) -> List<Card> {
+  var cards = List<Card>()
+  for stroke in ways[@way % ways.size].first_items(@right) + @astray {
+    alike = List
+      .filled_by(puzzle.hand.size, card => card)
+      .filter(card => puzzle.hand[card] == stroke and not cards.has(card))
+    cards.push((if @takes_last_card { alike.last() } else { alike.first() }) else continue)
+  }
+
+  cards.first_items(puzzle.room)
 }
 
 type Step = lay_out(Attempt) | hint | cross_out
@@ -219,13 +179,31 @@ fn expect_as_in_the_model(puzzle: Puzzle, steps: [Step]) {
   }
 }
 
+fn begin(way: Few, right: Few, takes_last_card: Bool = true) -> Step {
+  :lay_out(Attempt { way, right, astray: [], takes_last_card })
+}
+
+test "hints agree with a plain model" (number: VillageNumber, attempts: Attempts) {
+  set_time_limit(120s)
+  expect_as_in_the_model(puzzle_for(number), attempts.flat_map(it => [Step.lay_out(it), :hint]))
+}
+
+test "hints follow a player who changes from one way to the other, at any point" {
+  set_time_limit(120s)
+  puzzle = puzzle_for(each(3, 17))
+  expect model_ways(puzzle, []).size == 2
+  way = each(0, 1)
+  for first in 0..=3 {
+    for second in 0..=3 {
+      rows = [begin(way, first), begin(1 - way, second, takes_last_card: false), begin(way, 0)]
+      expect_as_in_the_model(puzzle, rows.flat_map(row => [row, :hint]))
+    }
+  }
+}
+
 test "crossing out agrees with a plain model" (number: VillageNumber, party: Party, steps: Steps) {
   set_time_limit(240s)
   expect_as_in_the_model(puzzle_for(number, party: party), steps)
-}
-
-fn begin(way: Few, right: Few) -> Step {
-  :lay_out(Attempt { way, right, astray: [], takes_last_card: true })
 }
 
 // No hand has more than four cards to spare.

@@ -59,11 +59,12 @@ const endings: List<Ending> = [
 
 test "a key that's held to hurry does nothing once the walk has ended" {
   set_time_limit(120s)
-  (ending, key) = (endings[each(0, 1)], each("g", "enter", "space"))
+  ending = endings[each(0, 1)]
+  (key, is_held_to_send) = each(("g", true), ("g", false), ("enter", false), ("space", false))
   tab = open_tab("/")
   tab.set_frame_rate(10)
   press_cards(tab, ending.cards)
-  tab.press_in("Send them off", "enter")
+  if not is_held_to_send { tab.press_in("Send them off", "enter") }
   tab.key_down(key)
   hurry_past_the_end(tab, 10, () => tab.key_repeat(key))
   tab.key_up(key)
