@@ -5,14 +5,6 @@ from visitor import expect, open_tab
 WAY_ACROSS_12 = ["tall line", "tall line", "arch", "ripple", "ripple"]
 
 
-def row(tab):
-    return tab.each(".slots .stroke", "it.dataset.stroke")
-
-
-def crossed_out(tab):
-    return tab.each(".crossed-out", "it.dataset.mimes")
-
-
 def come_round(tab, first, second, arrow):
     """Reaches the first puzzle again from a second page, with the first page left in the cache."""
     tab.visit(first)
@@ -33,13 +25,13 @@ with open_tab() as tab:
     for label in ["One fewer", "Hint", "Hint"]:
         tab.press(label)
     go_back_twice(tab)
-    expect((row(tab), crossed_out(tab)), (["line", "line"], ["ring"]))
+    expect((tab.row(), tab.crossed_out()), (["line", "line"], ["ring"]))
     expect(tab.each(".actions button"), ["Send them off", "Hint"])
     tab.press("Mime the ripple")
     tab.reload()
-    expect((row(tab), crossed_out(tab)), (["line", "line", "ripple"], ["ring"]))
+    expect((tab.row(), tab.crossed_out()), (["line", "line", "ripple"], ["ring"]))
     tab.press("Hint")
-    expect(row(tab), ["line", "line", "arch"])
+    expect(tab.row(), ["line", "line", "arch"])
 
 with open_tab() as tab:
     come_round(tab, "village=12", "village=13", "Previous village")
@@ -53,7 +45,7 @@ with open_tab() as tab:
     tab.send("arch")
     tab.press("Hint")
     go_back_twice(tab)
-    expect((tab.each(".place"), row(tab)), (["Village 31"], ["line"]))
+    expect((tab.each(".place"), tab.row()), (["Village 31"], ["line"]))
     expect(tab.each(".actions button"), ["Send them off", "Hint", "One fewer"])
 
 # The first page's album holds a painting that the browser refused, and a later page saves another.
@@ -61,7 +53,7 @@ with open_tab() as tab:
     tab.visit("village=1")
     tab.refuse_saves()
     tab.send("arch", "arch")
-    tab.ask("void (Storage.prototype.setItem = save)")
+    tab.allow_saves()
     for _ in range(2):
         tab.press("Next village")
     tab.visit("village=2")

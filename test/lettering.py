@@ -103,7 +103,7 @@ def faults_on_a_phone(tab):
     yield from faults_in_sizes(tab)
     for card, stroke in enumerate(["arch", "ripple", "ripple", "line", "line", "ring"], 1):
         touch(tab, f".hand button:nth-child({card})")
-        if tab.each(".slots .stroke", "it.dataset.stroke") == [stroke]:
+        if tab.row() == [stroke]:
             tab.press(*tab.each(".slots .tile", "it.ariaLabel"))
         else:
             yield f"a touch on card {card} doesn't add it"

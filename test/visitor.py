@@ -116,6 +116,12 @@ class Tab:
     def each(self, selector, value="it.textContent"):
         return self.ask(f"[...document.querySelectorAll({selector!r})].map(it => {value})")
 
+    def row(self):
+        return self.each(".slots .stroke", "it.dataset.stroke")
+
+    def crossed_out(self):
+        return self.each(".crossed-out", "it.dataset.mimes")
+
     def press(self, label):
         """Presses the first button that has this label, once it's ready."""
         button = f"""[...document.querySelectorAll('button:enabled:not([aria-disabled=true])')]
@@ -125,9 +131,12 @@ class Tab:
         self.settle()
 
     def refuse_saves(self):
-        """Makes this page's storage act full, until it's given back `window.save`."""
-        self.ask("""window.save = Storage.prototype.setItem;
+        """Makes this page's storage act full, until `allow_saves`."""
+        self.ask("""window.realSetItem = Storage.prototype.setItem;
           void (Storage.prototype.setItem = () => { throw new DOMException("full") })""")
+
+    def allow_saves(self):
+        self.ask("void (Storage.prototype.setItem = realSetItem)")
 
     def send(self, *strokes):
         """Adds these gestures to the row, sends it, and hurries until the buttons are ready."""

@@ -16,8 +16,8 @@ FRESH = {"row": [], "crossed out": [], "tries": 0, "is painted": False}
 def sheet(tab):
     is_painted = bool(tab.each(".inscription"))
     return {
-        "row": tab.each(".slots .stroke", "it.dataset.stroke"),
-        "crossed out": [] if is_painted else tab.each(".crossed-out", "it.dataset.mimes"),
+        "row": tab.row(),
+        "crossed out": [] if is_painted else tab.crossed_out(),
         "tries": len(tab.each(".old-walk")),
         "is painted": is_painted,
     }
