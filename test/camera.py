@@ -1,4 +1,4 @@
-"""What the scripts share: a page test can only read a canvas's pixels, so they use Chromium."""
+"""Serves and photographs the built site, since a page test can only read a canvas's pixels."""
 import http.server
 import json
 import os

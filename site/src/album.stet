@@ -1,5 +1,5 @@
-// The finished paintings. Only their walks are saved, since the rest follows from a village's
-// number.
+// The finished paintings. Only their walks are saved, since the rest follows from which puzzle
+// it is.
 import json { Json, RawJson }
 import storage
 import ./rules/plan { Plan }

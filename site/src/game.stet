@@ -18,7 +18,7 @@ pub var id: PuzzleId = address.puzzle()
 pub var plan = Plan(@id.puzzle())
 pub var phase = Phase.planning
 
-// Every row that has been walked to its end here.
+// Every row that has been walked to its end on this sheet.
 pub var walks: List<List<Card>> = []
 
 // Each traveler's route in the latest walk. playback.stet has how far through it they are.
@@ -100,7 +100,7 @@ pub fn take_fresh_sheet() {
   call_back()
 }
 
-// Changing the row calls a lost traveler back to the start.
+// Changing the row calls anyone who's lost back to where they began.
 pub fn arrange(cards: [Card]) {
   if not @can_arrange or not @plan.arrange(cards) { return }
   call_back()

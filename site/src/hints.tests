@@ -63,7 +63,7 @@ test "a hint drops only the part of the row that went wrong" {
   expect hinted_row(tab) == ["arch", "ring", "line"]
 }
 
-test "on a tie, the first hint follows the village's own solution" {
+test "on a tie, the first hint follows the puzzle's own solution" {
   tab = open_tab("/?village=18")
   walk_cards(tab, [0, 5])
   expect hinted_row(tab) == ["arch", "line"]

@@ -152,7 +152,7 @@ const deck: List<Move> = [
 ]
 
 // Each game needs a browser of its own, so there are a few long ones.
-test "whatever two tabs do, each village opens on its painting or its latest work" {
+test "whatever two tabs do, each puzzle opens on its painting or its latest work" {
   set_time_limit(300s)
   var rng = random.new(each(1..=8))
   var moves = List<Move>()

@@ -52,7 +52,7 @@ test "a walk that's cut short is no try and no painting, and its row can be sent
   expect tab.stored_keys(:local) == ["album"]
 }
 
-test "work with a card used twice gives just its own village a fresh sheet" {
+test "work with a card used twice gives just its own puzzle a fresh sheet" {
   set_time_limit(120s)
   tab = open_tab("/?village=30")
   walk_cards(tab, way_across_30)
@@ -105,7 +105,7 @@ test "work that can't be read or isn't allowed gives a fresh sheet, which is kep
   expect row(tab) == ["line"] and tab.stored_keys(:local) == ["work/1"]
 }
 
-test "a village whose entry in the album doesn't arrive has no painting, so its work is kept" {
+test "a puzzle whose entry in the album doesn't arrive has no painting, so its work is kept" {
   tab = open_tab("/?village=1")
   tab.store(:local, "album", `{"entries":[{"village":1,"walks":[[2]]}]}`)
   press_cards(tab, [3])
@@ -113,7 +113,7 @@ test "a village whose entry in the album doesn't arrive has no painting, so its 
   expect row(tab) == ["line"]
 }
 
-test "walks that end at once in three tabs each keep their own village's work or painting" {
+test "walks that end at once in three tabs each keep their own puzzle's work or painting" {
   set_time_limit(120s)
   games: List<(Int, List<Card>)> = [(1, [0, 1]), (2, [0]), (3, [0])]
   tabs = games.map(((village, _)) => open_tab("/?village={village}"))

@@ -6,7 +6,7 @@ import ./vector { Vector }
 // The band above the field holds the far hills and the inscription.
 pub const sky_height = 130.0
 
-// A tall sheet, for a phone, swaps x and y. That changes no distance and no line of sight.
+// A tall sheet, for an upright phone, swaps x and y. That changes no distance and no line of sight.
 pub type Sheet = wide | tall
 
 pub fn Sheet.place(self, point: Point) -> Vector {

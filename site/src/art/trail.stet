@@ -8,7 +8,8 @@ import ./sheet { Sheet }
 import ./traveler
 import ./vector { Vector }
 
-// A trail's points are about this far apart, and the traveler treads on every third.
+// A trail's points are about this far apart. The traveler treads on every third, and the friend on
+// every fifth.
 pub const spacing = 5.0
 
 pub type Trail = List<Vector>

@@ -43,24 +43,25 @@ pub fn for_two(usual: Puzzle) -> Puzzle? {
   )
 }
 
-data Route { cards: List<Card>, ends: (Place, Place) }
+// A row that the search has tried, and where it leads.
+data TriedRow { cards: List<Card>, ends: (Place, Place) }
 
 // Tries every row that fits, with the shortest first.
 fn choices_from(home: Place, usual: Puzzle, moves: Moves) -> List<Choice> {
-  var routes: List<Route> = [Route { cards: [], ends: (usual.village.landmarks.size, home) }]
+  var rows: List<TriedRow> = [TriedRow { cards: [], ends: (usual.village.landmarks.size, home) }]
   var choices = Map<(Place, Place), Choice>()
   var next = 0
-  while next < routes.size {
-    route = routes[next]
+  while next < rows.size {
+    row = rows[next]
     next += 1
-    edit choice = choices.get_or_insert(route.ends, Choice { home, goals: route.ends, ways: [] })
+    edit choice = choices.get_or_insert(row.ends, Choice { home, goals: row.ends, ways: [] })
 
-    if choice.ways.all(way => way.size == route.cards.size) { choice.ways.push(route.cards) }
-    if route.cards.size == usual.room { continue }
+    if choice.ways.all(way => way.size == row.cards.size) { choice.ways.push(row.cards) }
+    if row.cards.size == usual.room { continue }
     for stroke in Stroke.all {
-      card = unused_card(usual.hand, route.cards, stroke) else continue
-      ends = (moves[route.ends.0][Int(stroke)], moves[route.ends.1][Int(stroke)])
-      routes.push(Route { cards: route.cards + [card], ends })
+      card = unused_card(usual.hand, row.cards, stroke) else continue
+      ends = (moves[row.ends.0][Int(stroke)], moves[row.ends.1][Int(stroke)])
+      rows.push(TriedRow { cards: row.cards + [card], ends })
     }
   }
 

@@ -20,7 +20,8 @@ test summary {
   379 => "from mushroom, to gong and lantern, by arch arch curl ring"
 }
 
-// The model is written from the ticket's words. It has the plain traveler, and knows no cards.
+// The model follows README.md's rules for choosing a puzzle for two. It has the plain traveler, and
+// knows no cards.
 type Steps = Map<(Point, Stroke), Point>
 
 fn steps_in(village: Village) -> Steps {

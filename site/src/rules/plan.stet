@@ -1,4 +1,4 @@
-// The row of gestures that the player is arranging, and the hints that help with it.
+// The row of gestures that the player is arranging, with the hints and crossed-out cards that help.
 import ./puzzle { Card, Puzzle, gestures_of, is_legal_row }
 import ./things { Stroke }
 
@@ -18,13 +18,13 @@ pub type Plan {
   claim is_legal_row(@cards, @puzzle.hand.size, @puzzle.room)
   claim @puzzle.is_way(@hinted_way) and 0 <= @hint_size <= @hinted_way.size
 
-  // Before any hint, a tie goes to the way that the village was seeded with.
+  // Before any hint, a tie goes to the way that the puzzle was seeded with.
   claim if @hint_size == 0 { @hinted_way == @puzzle.solution }
 
   // A crossed-out card is never in the row.
   claim every card in @cards { not @crossed_out.has(card) }
 
-  // However many have gone, the village can still be crossed with the rest.
+  // However many have gone, the rest still make a way.
   claim any way: List<Card> { @puzzle.is_way(way) and avoids(way, @crossed_out) }
   claim can_all_go(@crossed_out, @puzzle)
   claim if @shows_crossing { @crossed_out.size > 0 }
@@ -69,7 +69,8 @@ pub fn Plan.checked(
   Plan { puzzle, cards, hinted_way, hint_size, crossed_out, shows_crossing }
 }
 
-// The player's changes all come through here. Returns false if the new row isn't allowed.
+// Lays out a row that the player chose. Returns false if it isn't allowed. Only this, `take_hint`
+// and `cross_out` change the row.
 pub fn Plan.arrange(edit self, cards: [Card]) -> Bool {
   claim result
     == (is_legal_row(cards, @puzzle.hand.size, @puzzle.room) and avoids(cards, @crossed_out))
@@ -79,9 +80,8 @@ pub fn Plan.arrange(edit self, cards: [Card]) -> Bool {
   claim @crossed_out == old @crossed_out
   claim @shows_crossing == (old @shows_crossing and @cards == old @cards)
 
-  // The player is never refused a row that crosses the village with the cards that are left.
+  // The player is never refused a row that arrives with the cards that are left.
   claim if @is_open(cards) { result and @arrives() }
-  claim if cards == @puzzle.solution and @crossed_out.is_empty() { result and @arrives() }
 
   if not is_legal_row(cards, @puzzle.hand.size, @puzzle.room) { return false }
   if not avoids(cards, @crossed_out) { return false }
@@ -115,7 +115,7 @@ pub fn Plan.arrives(self) -> Bool {
 // Lays out more of the open way that shares the longest beginning with the row. A tie goes to the
 // way that the last hint followed, with whichever of two like cards the player has used.
 pub fn Plan.take_hint(edit self) {
-  // A hint never takes away a beginning from which the traveler could still arrive.
+  // A hint never takes away a beginning from which the row could still arrive.
   claim every way: List<Card> {
     every beginning: List<Card> {
       if (old @cards).starts_with(beginning) and way.starts_with(beginning) and @is_open(way) {
@@ -151,7 +151,7 @@ pub fn Plan.take_hint(edit self) {
   ways = if @arrives() { [@cards] } else { @open_ways_from([]) }
   way = ways.max_by(
     it => (@cards.common_prefix(it).size, gestures_of(it, @puzzle.hand) == followed)
-  ) else panic("the village has no way across")
+  ) else panic("the puzzle has no open way")
   @hint_size = min(max(@cards.common_prefix(way).size, @hint_size) + 1, way.size)
   if way[..@hint_size] != @cards { @shows_crossing = false }
   @cards = way[..@hint_size]
@@ -179,7 +179,7 @@ pub fn Plan.cross_out(edit self) {
   // The row loses at most that card, and the others close up in their order.
   claim @cards == (old @cards).filter(card => card != @crossed_out[@crossed_out.size - 1])
 
-  // A beginning from which the traveler could arrive is still there, and they still can.
+  // A beginning from which the row could arrive is still there, and it still can.
   claim every way: List<Card> {
     every beginning: List<Card> {
       if (old @cards).starts_with(beginning) and way.starts_with(beginning) and old @is_open(way) {
@@ -206,8 +206,7 @@ fn right_beginning(row: [Card], ways: [List<Card>]) -> List<Card> {
   claim row.starts_with(result)
   claim every way in ways { row.common_prefix(way).size <= result.size }
 
-  nearest =
-    ways.max_by(way => row.common_prefix(way).size) else panic("the village has no way across")
+  nearest = ways.max_by(way => row.common_prefix(way).size) else panic("the puzzle has no open way")
   row.common_prefix(nearest)
 }
 

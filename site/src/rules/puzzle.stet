@@ -1,4 +1,4 @@
-// A puzzle is a village, a place to reach in it, and the gestures that there are to spend.
+// A puzzle is a village, a place in it for each traveler to reach, and the gestures to spend.
 import ./sight { Point }
 import ./things { Stroke }
 import ./village { Landmark, Leg, Village }
@@ -133,7 +133,7 @@ pub fn Puzzle.errands(self) -> List<Errand> {
   if @friend is some(friend) { [first, friend] } else { [first] }
 }
 
-// The legs that each of them walks, in the order of their errands.
+// A route is the legs that one traveler walks. They're in the order of the errands.
 pub fn Puzzle.routes(self, gestures: [Stroke]) -> List<List<Leg>> {
   claim result.size == @errands().size
 

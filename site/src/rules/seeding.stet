@@ -1,4 +1,4 @@
-// Turns a village's number into its puzzle. The search here only proposes, and Puzzle.checked
+// Turns a village's number into its puzzles. The search here only proposes, and Puzzle.checked
 // decides.
 import random { Rng }
 import ./first_village { first_puzzle }
@@ -59,14 +59,15 @@ fn deal(edit rng: Rng, village: Village, size: Int) -> List<Stroke> {
   rng.sample(deck, min(size, deck.size)).sorted_by(stroke => Int(stroke))
 }
 
-data Route { cards: List<Card>, end: Point }
+// A row that the search has tried, and where it leads.
+data TriedRow { cards: List<Card>, end: Point }
 
 // Looks for a goal that takes the whole row to reach, in no more than two ways. Miming it straight
 // away has to lead to something else.
 fn pose(village: Village, hand: [Stroke], room: Int) -> Puzzle? {
-  routes = all_routes(village, hand, room)
+  rows = all_rows(village, hand, room)
   for goal in village.landmarks {
-    ways = routes.filter(route => route.end == goal.at)
+    ways = rows.filter(row => row.end == goal.at)
     shortest = ways.first() else continue
     has_decoy = hand.any(
       stroke => goal.thing.has_shape(stroke) and village.pick(village.start, stroke) is not none
@@ -80,18 +81,18 @@ fn pose(village: Village, hand: [Stroke], room: Int) -> Puzzle? {
 }
 
 // Every row in which each gesture finds something, with the shortest first.
-fn all_routes(village: Village, hand: [Stroke], room: Int) -> List<Route> {
-  var routes: List<Route> = [Route { cards: [], end: village.start }]
+fn all_rows(village: Village, hand: [Stroke], room: Int) -> List<TriedRow> {
+  var rows: List<TriedRow> = [TriedRow { cards: [], end: village.start }]
   var next = 0
-  while next < routes.size and routes[next].cards.size < room {
-    route = routes[next]
+  while next < rows.size and rows[next].cards.size < room {
+    row = rows[next]
     next += 1
     for stroke in Stroke.all {
-      card = unused_card(hand, route.cards, stroke) else continue
-      found = village.pick(route.end, stroke) else continue
-      routes.push(Route { cards: route.cards + [card], end: found.at })
+      card = unused_card(hand, row.cards, stroke) else continue
+      found = village.pick(row.end, stroke) else continue
+      rows.push(TriedRow { cards: row.cards + [card], end: found.at })
     }
   }
 
-  routes
+  rows
 }

@@ -78,7 +78,7 @@ test "in every village, each thing appears once, on the page and clear of all th
   }
 }
 
-test "every number gets a village of its own, in which the sketch can mean only one thing" {
+test "the search finds a village for every number, in which the sketch can mean only one thing" {
   set_time_limit(120s)
   puzzle = search(each(2..=last_village)) else panic("the search found nothing")
   expect puzzle.village.landmarks.size >= 7

@@ -1,4 +1,4 @@
-// What's kept of a village that isn't finished. It may come back edited, so it's checked first.
+// What's kept of a puzzle that isn't finished. It may come back edited, so it's checked first.
 import json { Json }
 import ./plan { Plan }
 import ./puzzle { Card, Puzzle, gestures_of, is_legal_row }
@@ -26,7 +26,7 @@ pub fn Work.of(plan: Plan, tries: [List<Card>]) -> Work {
   }
 }
 
-// The plan to go on with, or none if the village's rules don't allow this work.
+// The plan to go on with, or none if the puzzle's rules don't allow this work.
 pub fn Work.resume(self, puzzle: Puzzle) -> Plan? {
   claim if result is some(plan) { plan.puzzle == puzzle and Work.of(plan, @tries) == self }
 

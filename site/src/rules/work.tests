@@ -29,7 +29,7 @@ test "work that no play could have left is refused" {
   expect Work { ..honest, tries: [[]] }.resume(village_3) is none
   expect Work { ..honest, hinted_way: [0, 1, 3] }.resume(village_3) is none
 
-  // With no hint given, the way would have to be the village's own, which begins with the line.
+  // With no hint given, the way would have to be the puzzle's own, which begins with the line.
   for hint_size in [-1, 0, 4] {
     expect Work { ..honest, hint_size }.resume(village_3) is none
   }

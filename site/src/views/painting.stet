@@ -11,7 +11,7 @@ import ./ink { Brushstroke, Layers }
 import ./landscape { Backdrop, Landmarks }
 import ./walker { Traveler }
 
-// Any walks before these have faded away.
+// Only this many of the latest walks leave footprints. Any before them have faded away.
 const walks_shown = 4
 
 // `walks` has the rows that have been walked to the end, and `under_way` what's done of the next.
